@@ -1,0 +1,21 @@
+# Notes
+
+## Open questions about the spec
+- **What is "a word" in "once each"?** Here it's a dictionary form together with its set of grammar
+  topics. So λόγος as a nominative and as a genitive are two words, since a class may know one and
+  not the other, while the same nominative twice gets one footnote.
+- **Which passages are "suitable"?** Here it's those that need no more footnotes at a lesson than the
+  teacher allows. A passage is *readable* only when it needs none.
+- **Which word is "most useful"?** Here it's the dictionary form that would make the most passages
+  suitable, if it alone were added to the lesson. Grammar topics are never suggested.
+
+## Rules that always hold
+1. A word counts as known only when its dictionary form and all its grammar have been taught, and
+   then it always does.
+2. A passage's footnotes list exactly its unknown words, once each.
+3. A passage's first lesson is never out of date. Its words are all known from that lesson on, and at
+   no lesson before it.
+4. Moving a topic or a word earlier never makes any passage become readable later.
+5. The suitable passages are exactly those that need no more footnotes than the teacher allows.
+6. No other word would open up more passages than the one that's suggested.
+7. A call that's refused changes nothing, and says why.
