@@ -1,0 +1,105 @@
+// A passage's words, and which of them a class knows.
+
+import ./plan { ItemId, Lesson, Plan, is_reached }
+
+// Two words are the same if they have the same dictionary form and the same grammar topics. The
+// topics are kept in order, with no repeats, so that `==` says just that.
+pub type Word { pub readonly dictionary_form: ItemId, pub readonly grammar: List<ItemId> }
+  claim is_rising(@grammar)
+
+Word is Equal
+
+pub spec fn is_rising(numbers: [Int]) -> Bool {
+  every i in 0..numbers.size {
+    every j in 0..i { numbers[j] < numbers[i] }
+  }
+}
+
+// How a word's topics were listed never gets it a second footnote.
+pub proof fn same_tags_make_the_same_word(a: Word, b: Word) {
+  require a.dictionary_form == b.dictionary_form
+  require every topic: ItemId { a.grammar.has(topic) == b.grammar.has(topic) }
+
+  claim a == b
+}
+
+pub fn Word.new(dictionary_form: ItemId, take grammar: List<ItemId>) -> Word {
+  claim result.dictionary_form == dictionary_form
+  claim every topic: ItemId { result.grammar.has(topic) == (old grammar).has(topic) }
+
+  grammar.sort()
+  grammar.dedup()
+  Word { dictionary_form, grammar }
+}
+
+pub fn Word.is_known(self, plan: Plan, lesson: Lesson) -> Bool {
+  claim result == knows(plan, lesson, self)
+
+  plan.has_taught(@dictionary_form, lesson) and @has_known_grammar(plan, lesson)
+}
+
+pub fn Word.has_known_grammar(self, plan: Plan, lesson: Lesson) -> Bool {
+  @grammar.all(topic => plan.has_taught(topic, lesson))
+}
+
+// **Rule 1.** A word counts as known only when both its dictionary form and all its grammar have
+// been taught.
+pub spec fn knows(plan: Plan, lesson: Lesson, word: Word) -> Bool {
+  is_reached(plan.lesson_of(word.dictionary_form), lesson)
+    and every topic in word.grammar { is_reached(plan.lesson_of(topic), lesson) }
+}
+
+pub spec fn is_first_occurrence(words: [Word], position: Int) -> Bool {
+  0 <= position < words.size and not words[..position].has(words[position])
+}
+
+pub type Passage {
+  pub readonly words: List<Word>,
+
+  // Where each different word first occurs, in reading order.
+  pub readonly first_positions: List<Size>,
+}
+  claim every at in @first_positions { is_first_occurrence(@words, at) }
+  claim every word in @words {
+    any at in @first_positions { @words[at] == word }
+  }
+  claim is_rising(@first_positions)
+
+pub fn Passage.new(take words: List<Word>) -> Passage {
+  claim result.words == old words
+
+  var seen = Set<Word>(), first_positions = List<Size>()
+  for position, word in words {
+    invariant every other: Word { seen.has(other) == words[..position].has(other) }
+    invariant every at in first_positions { at < position and is_first_occurrence(words, at) }
+    invariant every done in words[..position] {
+      any at in first_positions { words[at] == done }
+    }
+
+    invariant is_rising(first_positions)
+
+    if seen.add(word) { first_positions.push(position) }
+  }
+
+  Passage { words, first_positions }
+}
+
+// Returns the position of each word that needs a footnote, in reading order.
+pub fn Passage.footnotes(self, plan: Plan, lesson: Lesson) -> List<Size> {
+  // **Rule 2.** Only unknown words get a footnote, and each of them gets just one.
+  claim every at in result { at < @words.size and not knows(plan, lesson, @words[at]) }
+  claim every word in @words {
+    knows(plan, lesson, word) or any at in result { @words[at] == word }
+  }
+
+  claim every i in 0..result.size {
+    every j in 0..i {
+      result[j] < result[i] and @words[result[j]] != @words[result[i]]
+    }
+  }
+
+  // A student never meets an unknown word before its footnote.
+  claim every at in result { is_first_occurrence(@words, at) }
+
+  @first_positions.filter(at => not @words[at].is_known(plan, lesson))
+}
