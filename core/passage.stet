@@ -49,6 +49,10 @@ pub spec fn knows(plan: Plan, lesson: Lesson, word: Word) -> Bool {
     and every topic in word.grammar { is_reached(plan.lesson_of(topic), lesson) }
 }
 
+pub spec fn has_tag(word: Word, item: ItemId) -> Bool {
+  word.dictionary_form == item or word.grammar.has(item)
+}
+
 pub spec fn is_first_occurrence(words: [Word], position: Int) -> Bool {
   0 <= position < words.size and not words[..position].has(words[position])
 }
@@ -58,12 +62,18 @@ pub type Passage {
 
   // Where each different word first occurs, in reading order.
   pub readonly first_positions: List<Size>,
+
+  // The dictionary forms and topics that its words have, once each.
+  pub readonly needs: List<ItemId>,
 }
   claim every at in @first_positions { is_first_occurrence(@words, at) }
   claim every word in @words {
     any at in @first_positions { @words[at] == word }
   }
   claim is_rising(@first_positions)
+  claim every item: ItemId {
+    @needs.has(item) == any word in @words { has_tag(word, item) }
+  }
 
 pub fn Passage.new(take words: List<Word>) -> Passage {
   claim result.words == old words
@@ -81,7 +91,40 @@ pub fn Passage.new(take words: List<Word>) -> Passage {
     if seen.add(word) { first_positions.push(position) }
   }
 
-  Passage { words, first_positions }
+  needs = tags_of(words)
+  Passage { words, first_positions, needs }
+}
+
+fn tags_of(words: [Word]) -> List<ItemId> {
+  claim every item: ItemId {
+    result.has(item) == any word in words { has_tag(word, item) }
+  }
+
+  var items = Set<ItemId>()
+  for position, word in words {
+    invariant every item: ItemId {
+      items.has(item) == any done in words[..position] { has_tag(done, item) }
+    }
+
+    items.add(word.dictionary_form)
+    items.extend(word.grammar)
+  }
+
+  items.keys()
+}
+
+// A passage is readable when every one of its words is known.
+pub spec fn is_readable(passage: Passage, plan: Plan, lesson: Lesson) -> Bool {
+  every word in passage.words { knows(plan, lesson, word) }
+}
+
+// Returns none if the passage needs something that's in no lesson.
+pub fn Passage.first_lesson(self, plan: Plan) -> Lesson? {
+  claim every lesson: Lesson {
+    is_reached(result, lesson) == is_readable(self, plan, lesson)
+  }
+
+  plan.first_lesson_with(@needs)
 }
 
 // Returns the position of each word that needs a footnote, in reading order.
