@@ -19,3 +19,9 @@
 5. The suitable passages are exactly those that need no more footnotes than the teacher allows.
 6. No other word would open up more passages than the one that's suggested.
 7. A call that's refused changes nothing, and says why.
+
+## Other rules
+- Names are UTF-8. They're compared in Unicode NFC, without the white space around them. Accents,
+  breathings and capitals matter, so τίς isn't τις. Homographs need names of their own.
+- A word and a topic with the same name are different things.
+- Any 64-bit whole number is a lesson, and what a lesson teaches counts as known in that lesson.

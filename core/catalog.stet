@@ -1,0 +1,56 @@
+// Gives a number to each dictionary form and grammar topic, so that the index never compares text.
+
+import unicode
+import ./plan { ItemId }
+
+// A word and a topic are different items, even if they have the same name.
+pub type Kind = word | topic
+
+// Something that can be taught.
+pub data Item { kind: Kind, name: Text }
+
+// A name is refused if it isn't UTF-8, or has nothing but white space.
+pub type BadName = not_utf8 | blank
+
+// Greek has several encodings that look the same, such as ό with a tonos, with an oxia or with a
+// combining accent. A corpus and a keyboard often differ in that, so names are compared in NFC.
+// Accents, breathings and capitals are kept, since they tell words such as εἰς and εἷς apart.
+pub fn read_item(kind: Kind, name: [u8]) -> Item fails BadName {
+  claim if succeeds { result.kind == kind }
+
+  text = unicode.trim(name.utf8() else fail :not_utf8)
+  if text.is_empty() { fail :blank }
+  Item { kind, name: unicode.nfc(text) }
+}
+
+// An item's id is its position in `items`.
+pub type Catalog { pub readonly items: List<Item>, ids: Map<Item, ItemId> }
+  claim every id, item in @items { @ids.get(item) == id }
+  claim every item, id in @ids { id < @items.size and @items[id] == item }
+
+pub fn Catalog.new() -> Catalog {
+  claim result.items.is_empty()
+
+  Catalog { items: [], ids: Map() }
+}
+
+pub fn Catalog.find(self, item: Item) -> ItemId? {
+  claim if result is some(id) {
+    id < @items.size and @items[id] == item
+  } else {
+    not @items.has(item)
+  }
+
+  @ids.get(item)
+}
+
+pub fn Catalog.find_or_add(edit self, item: Item) -> ItemId {
+  claim result < @items.size and @items[result] == item
+  claim @items == if (old @items).has(item) { old @items } else { old @items + [item] }
+
+  if @find(item) is some(id) { return id }
+  id = @items.size
+  @ids[item] = id
+  @items.push(item)
+  id
+}
