@@ -1,0 +1,54 @@
+// Adds a passage that's written like "λόγος:nominative:singular καί".
+fn Course.add(edit self, text: Str) -> PassageNumber {
+  names = text.bytes.words().map(word => word.split(':').list())
+  @add_passage(names.map(tags => TaggedWord { dictionary_form: tags[0], grammar: tags[1..] }))
+}
+
+test "a passage's first lesson follows its words and topics as they're moved" {
+  var course = Course.new()
+  expect course.add("ὁ:nominative λόγος:nominative") == 0
+  expect course.teach(:word, "ὁ", 1) == 1 and course.teach(:word, "λόγος", 2) == 1
+  expect course.first_lesson(0) is none
+
+  _ = course.teach(:topic, "nominative", 5)
+  expect course.first_lesson(0) == 5
+  _ = course.teach(:topic, "nominative", 1)
+  expect course.first_lesson(0) == 2
+  expect course.unteach(:word, "ὁ") == 1
+  expect course.first_lesson(0) is none
+}
+
+test "lessons can be arranged before the passages are added" {
+  var course = Course.new()
+  expect course.teach(:word, "καί", 3) == 0
+  expect course.first_lesson(course.add("καί")) == 3
+}
+
+test "a word that's typed with another encoding of its accent is still taught" {
+  var course = Course.new()
+  _ = course.add("λ\u{1f79}γος")
+  expect course.teach(:word, "λ\u{3cc}γος", 1) == 1
+  expect course.first_lesson(0) == 1
+}
+
+test "teaching a topic doesn't teach the word of that name" {
+  var course = Course.new()
+  _ = course.add("εἰμί")
+  expect course.teach(:topic, "εἰμί", 1) == 0 and course.unteach(:word, "λέγω") == 0
+  expect course.first_lesson(0) is none
+}
+
+test "a refused passage takes no number" {
+  var course = Course.new()
+  expect course.add("") fails :no_words
+  expect course.add("καί λόγος:") fails :bad_tag(BadTag { position: 1, problem: :blank })
+  expect course.add(":dative") fails :bad_tag(BadTag { position: 0, problem: :blank })
+  expect course.add("καί") == 0
+  expect course.first_lesson(each(-1, 1, Int.max_value())) fails NoSuchPassage { .. }
+}
+
+test "a name that can't be read is refused" {
+  var course = Course.new()
+  expect course.teach(:word, " ", 1) fails :blank
+  expect course.unteach(:topic, [0xff]) fails :not_utf8
+}
