@@ -1,0 +1,95 @@
+// Tests the library through its header, as a course program would call it.
+#include "helpers.h"
+
+enum { NEVER = -1 };
+
+static readiness_IntOrBadPassage add(readiness_Course *course, const readiness_TaggedWord *words, size_t count) {
+  return readiness_Course_add_passage(course, (readiness_TaggedWordSlice){words, count});
+}
+
+static int64_t teach(readiness_Course *course, readiness_Kind kind, const char *name, int64_t lesson) {
+  readiness_IntOrBadName passages = readiness_Course_teach(course, kind, bytes(name), lesson);
+  EXPECT(passages.kind == readiness_IntOrBadName_ok);
+  return passages.ok;
+}
+
+static int64_t first_lesson(const readiness_Course *course, int64_t passage) {
+  readiness_IntOrNoneOrNoSuchPassage first = readiness_Course_first_lesson(course, passage);
+  EXPECT(first.kind == readiness_IntOrNoneOrNoSuchPassage_ok);
+  return first.ok.is_some ? first.ok.value : NEVER;
+}
+
+// Makes a course whose one passage is λόγος καὶ λόγου λόγος.
+static void begin(readiness_Course *course) {
+  readiness_Bytes nominative = bytes("nominative"), genitive = bytes("genitive");
+  readiness_TaggedWord words[] = {
+    {.dictionary_form = bytes("λόγος"), .grammar = {&nominative, 1}},
+    {.dictionary_form = bytes("καί"), .grammar = {NULL, 0}},
+    {.dictionary_form = bytes("λόγος"), .grammar = {&genitive, 1}},
+    {.dictionary_form = bytes("λόγος"), .grammar = {&nominative, 1}},
+  };
+
+  readiness_Course_new(course);
+  readiness_IntOrBadPassage added = add(course, words, COUNT(words));
+  EXPECT(added.kind == readiness_IntOrBadPassage_ok && added.ok == 0);
+}
+
+static void first_lesson_follows_the_plan(readiness_Course *course) {
+  EXPECT(teach(course, readiness_Kind_word, "λόγος", 1) == 1);
+  teach(course, readiness_Kind_word, "καί", 2);
+  teach(course, readiness_Kind_topic, "nominative", 1);
+  EXPECT(first_lesson(course, 0) == NEVER);
+
+  teach(course, readiness_Kind_topic, "genitive", 7);
+  EXPECT(first_lesson(course, 0) == 7);
+  teach(course, readiness_Kind_topic, "genitive", 1);
+  EXPECT(first_lesson(course, 0) == 2);
+
+  EXPECT(readiness_Course_unteach(course, readiness_Kind_word, bytes("καί")).kind == readiness_IntOrBadName_ok);
+  EXPECT(first_lesson(course, 0) == NEVER);
+}
+
+static void names_are_copied(readiness_Course *course) {
+  char buffer[] = "ἀμήν";
+  readiness_TaggedWord word = {.dictionary_form = bytes(buffer), .grammar = {NULL, 0}};
+  EXPECT(add(course, &word, 1).kind == readiness_IntOrBadPassage_ok);
+  memset(buffer, 'x', strlen(buffer));
+
+  EXPECT(teach(course, readiness_Kind_word, "ἀμήν", 4) == 1);
+  EXPECT(first_lesson(course, 1) == 4);
+}
+
+// None of these calls is inside readiness_TRY, so a stop would end the test.
+static void bad_input_is_refused_without_stopping(readiness_Course *course) {
+  readiness_IntOrBadPassage added = add(course, NULL, 0);
+  EXPECT(added.kind == readiness_IntOrBadPassage_failed && added.failed.kind == readiness_BadPassage_no_words);
+
+  const char *iso_8859_7 = "\xeb\xfc\xe3\xef\xf2";
+  readiness_TaggedWord words[] = {{.dictionary_form = bytes("καί")}, {.dictionary_form = bytes(iso_8859_7)}};
+  added = add(course, words, COUNT(words));
+  EXPECT(added.kind == readiness_IntOrBadPassage_failed && added.failed.kind == readiness_BadPassage_bad_tag);
+  EXPECT(added.failed.bad_tag.position == 1 && added.failed.bad_tag.problem == readiness_BadName_not_utf8);
+
+  readiness_IntOrBadName taught = readiness_Course_teach(course, readiness_Kind_word, (readiness_Bytes){NULL, 0}, 1);
+  EXPECT(taught.kind == readiness_IntOrBadName_failed && taught.failed == readiness_BadName_blank);
+
+  readiness_IntOrNoneOrNoSuchPassage first = readiness_Course_first_lesson(course, 1);
+  EXPECT(first.kind == readiness_IntOrNoneOrNoSuchPassage_failed && first.failed.number == 1);
+}
+
+int main(void) {
+  void (*tests[])(readiness_Course *) = {
+    first_lesson_follows_the_plan,
+    names_are_copied,
+    bad_input_is_refused_without_stopping,
+  };
+
+  for (size_t i = 0; i < COUNT(tests); i++) {
+    readiness_Course course;
+    begin(&course);
+    tests[i](&course);
+    readiness_drop_Course(&course);
+  }
+
+  printf("%zu C tests passed\n", COUNT(tests));
+}

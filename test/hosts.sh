@@ -1,0 +1,14 @@
+#!/bin/sh
+# Builds the library for C, and runs the C programs in hosts/c. It runs in the package's folder.
+set -eu
+
+stet build --lib c readiness.stet -o dist/c
+
+compile() {
+  cc -O2 -Wall -Wextra -Werror -iquote dist/c "hosts/c/$1.c" dist/c/readiness_rt.c \
+    dist/c/libreadiness.a -pthread -o "dist/$1"
+}
+
+compile test
+dist/test
+if command -v valgrind >/dev/null; then valgrind -q --leak-check=full --error-exitcode=1 dist/test; fi
