@@ -3,7 +3,7 @@
 
 import ./core/catalog { BadName, Catalog, Item, Kind, read_item }
 import ./core/index { Index, PassageNumber, is_first_lesson, is_no_later }
-import ./core/passage { Passage }
+import ./core/passage { Passage, are_footnotes }
 import ./core/plan { ItemId, Lesson }
 import ./core/tagging { NamedWord, TaggedWord, number_words, read_word, stands_for }
 
@@ -12,6 +12,19 @@ pub data BadTag { position: Size, problem: BadName }
 
 pub type BadPassage = no_words | bad_tag(BadTag)
 pub data NoSuchPassage { number: Int }
+
+// A word that the class doesn't know yet, and why.
+pub data Footnote {
+  // Where the word first occurs in its passage, counted from 0.
+  position: Size,
+  dictionary_form: Text,
+
+  // This is false if the dictionary form has been taught, and only grammar is missing.
+  is_new_word: Bool,
+
+  // The word's topics that haven't been taught, sorted by their bytes.
+  new_grammar: List<Text>,
+}
 
 // One class's passages and lessons.
 pub type Course { catalog: Catalog, index: Index }
@@ -117,3 +130,27 @@ export fn Course.first_lesson(self, passage: Int) -> Lesson? fails NoSuchPassage
 
   @index.first_lessons.get(passage) else fail NoSuchPassage { number: passage }
 }
+
+// Returns a footnote for each different word of a passage that isn't known at a lesson, in reading
+// order. Words are the same if they have the same dictionary form and the same grammar.
+export fn Course.footnotes(self, passage: Int, lesson: Lesson) -> List<Footnote>
+    fails NoSuchPassage {
+  claim succeeds == (0 <= passage < @index.passages.size)
+  claim if succeeds {
+    are_footnotes(result.map(note => note.position), @index.passages[passage], @index.plan, lesson)
+  }
+
+  found = @index.passages.get(passage) else fail NoSuchPassage { number: passage }
+  found.footnotes(@index.plan, lesson).map(position => {
+    word = found.words[position]
+    new_topics = word.grammar.filter(topic => not @index.plan.has_taught(topic, lesson))
+    Footnote {
+      position,
+      dictionary_form: @name_of(word.dictionary_form),
+      is_new_word: not @index.plan.has_taught(word.dictionary_form, lesson),
+      new_grammar: new_topics.map(topic => @name_of(topic)).sorted(),
+    }
+  })
+}
+
+fn Course.name_of(self, id: ItemId) -> Text { @catalog.items[id].name }

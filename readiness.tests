@@ -52,3 +52,24 @@ test "a name that can't be read is refused" {
   expect course.teach(:word, " ", 1) fails :blank
   expect course.unteach(:topic, [0xff]) fails :not_utf8
 }
+
+test "a footnote says whether the word, its grammar or both are new" {
+  var course = Course.new()
+  _ = course.add("λέγω:present:active καί λόγος:singular:dative ὁ λέγω:active:present")
+  for word in ["λόγος", "ὁ"] { _ = course.teach(:word, word, 1) }
+  _ = course.teach(:topic, "singular", 1)
+  _ = course.teach(:topic, "dative", 2)
+  expect course.footnotes(0, 1) == [
+    Footnote {
+      position: 0,
+      dictionary_form: "λέγω",
+      is_new_word: true,
+      new_grammar: ["active", "present"],
+    },
+    Footnote { position: 1, dictionary_form: "καί", is_new_word: true, new_grammar: [] },
+    Footnote { position: 2, dictionary_form: "λόγος", is_new_word: false, new_grammar: ["dative"] },
+  ]
+
+  expect course.footnotes(0, 2).map(note => note.position) == [0, 1]
+  expect course.footnotes(each(-1, 1), 1) fails NoSuchPassage { .. }
+}

@@ -127,22 +127,26 @@ pub fn Passage.first_lesson(self, plan: Plan) -> Lesson? {
   plan.first_lesson_with(@needs)
 }
 
+// **Rule 2.** Only unknown words get a footnote, and each of them gets just one. It's on the word's
+// first occurrence, so a student never meets an unknown word before its footnote.
+pub spec fn are_footnotes(positions: [Int], passage: Passage, plan: Plan, lesson: Lesson) -> Bool {
+  words = passage.words
+  (every at in positions {
+    is_first_occurrence(words, at) and not knows(plan, lesson, words[at])
+  })
+    and (every word in words {
+      knows(plan, lesson, word) or any at in positions { words[at] == word }
+    })
+    and every i in 0..positions.size {
+      every j in 0..i {
+        positions[j] < positions[i] and words[positions[j]] != words[positions[i]]
+      }
+    }
+}
+
 // Returns the position of each word that needs a footnote, in reading order.
 pub fn Passage.footnotes(self, plan: Plan, lesson: Lesson) -> List<Size> {
-  // **Rule 2.** Only unknown words get a footnote, and each of them gets just one.
-  claim every at in result { at < @words.size and not knows(plan, lesson, @words[at]) }
-  claim every word in @words {
-    knows(plan, lesson, word) or any at in result { @words[at] == word }
-  }
-
-  claim every i in 0..result.size {
-    every j in 0..i {
-      result[j] < result[i] and @words[result[j]] != @words[result[i]]
-    }
-  }
-
-  // A student never meets an unknown word before its footnote.
-  claim every at in result { is_first_occurrence(@words, at) }
+  claim are_footnotes(result, self, plan, lesson)
 
   @first_positions.filter(at => not @words[at].is_known(plan, lesson))
 }

@@ -49,6 +49,25 @@ static void first_lesson_follows_the_plan(readiness_Course *course) {
   EXPECT(first_lesson(course, 0) == NEVER);
 }
 
+static bool is_text(readiness_Text text, const char *expected) {
+  return text.size == strlen(expected) && memcmp(text.data, expected, text.size) == 0;
+}
+
+static void footnotes_say_what_is_missing(readiness_Course *course) {
+  teach(course, readiness_Kind_word, "λόγος", 1);
+  teach(course, readiness_Kind_topic, "genitive", 1);
+  readiness_FootnoteListOrNoSuchPassage notes = readiness_Course_footnotes(course, 0, 1);
+  EXPECT(notes.kind == readiness_FootnoteListOrNoSuchPassage_ok && notes.ok.size == 2);
+
+  const readiness_Footnote *logos = &notes.ok.data[0], *kai = &notes.ok.data[1];
+  EXPECT(logos->position == 0 && is_text(logos->dictionary_form, "λόγος") && !logos->is_new_word);
+  EXPECT(logos->new_grammar.size == 1 && is_text(logos->new_grammar.data[0], "nominative"));
+  EXPECT(kai->position == 1 && kai->is_new_word && kai->new_grammar.size == 0);
+  readiness_drop_FootnoteList(&notes.ok);
+
+  EXPECT(readiness_Course_footnotes(course, -1, 1).kind == readiness_FootnoteListOrNoSuchPassage_failed);
+}
+
 static void names_are_copied(readiness_Course *course) {
   char buffer[] = "ἀμήν";
   readiness_TaggedWord word = {.dictionary_form = bytes(buffer), .grammar = {NULL, 0}};
@@ -80,6 +99,7 @@ static void bad_input_is_refused_without_stopping(readiness_Course *course) {
 int main(void) {
   void (*tests[])(readiness_Course *) = {
     first_lesson_follows_the_plan,
+    footnotes_say_what_is_missing,
     names_are_copied,
     bad_input_is_refused_without_stopping,
   };
