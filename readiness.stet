@@ -5,6 +5,7 @@ import ./core/catalog { BadName, Catalog, Item, Kind, read_item }
 import ./core/index { Index, PassageNumber, is_first_lesson, is_no_later }
 import ./core/passage { Passage, are_footnotes }
 import ./core/plan { ItemId, Lesson }
+import ./core/readings { Reading, are_suitable, suitable_passages }
 import ./core/tagging { NamedWord, TaggedWord, number_words, read_word, stands_for }
 
 // The word at this position, counted from 0, has a dictionary form or a topic that can't be read.
@@ -154,3 +155,11 @@ export fn Course.footnotes(self, passage: Int, lesson: Lesson) -> List<Footnote>
 }
 
 fn Course.name_of(self, id: ItemId) -> Text { @catalog.items[id].name }
+
+// Returns the passages that need at most `max_footnotes` footnotes at a lesson. Those with the
+// fewest come first, and ties are in the order that the passages were added.
+export fn Course.suitable_passages(self, lesson: Lesson, max_footnotes: u32) -> List<Reading> {
+  claim are_suitable(result, @index.passages, @index.plan, lesson, max_footnotes)
+
+  suitable_passages(@index.passages, @index.plan, lesson, max_footnotes)
+}

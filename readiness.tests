@@ -73,3 +73,14 @@ test "a footnote says whether the word, its grammar or both are new" {
   expect course.footnotes(0, 2).map(note => note.position) == [0, 1]
   expect course.footnotes(each(-1, 1), 1) fails NoSuchPassage { .. }
 }
+
+test "suitable passages come with the fewest footnotes first" {
+  var course = Course.new()
+  for text in ["ὁ θεός ἀγάπη", "ὁ λόγος ὁ λόγος", "ὁ", "ὁ θεός"] { _ = course.add(text) }
+  _ = course.teach(:word, "ὁ", 1)
+  expect course.suitable_passages(0, 0).is_empty()
+  expect course.suitable_passages(1, 0) == [Reading { passage: 2, footnote_count: 0 }]
+  expect course.suitable_passages(1, 1).map(reading => reading.passage) == [2, 1, 3]
+  expect course.suitable_passages(1, u32.max_value()).map(reading => reading.passage)
+    == [2, 1, 3, 0]
+}

@@ -150,3 +150,10 @@ pub fn Passage.footnotes(self, plan: Plan, lesson: Lesson) -> List<Size> {
 
   @first_positions.filter(at => not @words[at].is_known(plan, lesson))
 }
+
+pub fn Passage.count_footnotes(self, plan: Plan, lesson: Lesson) -> Size {
+  claim result == @footnotes(plan, lesson).size
+  claim (result == 0) == is_readable(self, plan, lesson)
+
+  @first_positions.count(at => not @words[at].is_known(plan, lesson))
+}

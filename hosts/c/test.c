@@ -68,6 +68,16 @@ static void footnotes_say_what_is_missing(readiness_Course *course) {
   EXPECT(readiness_Course_footnotes(course, -1, 1).kind == readiness_FootnoteListOrNoSuchPassage_failed);
 }
 
+static void a_passage_suits_a_large_enough_allowance(readiness_Course *course) {
+  readiness_ReadingList readings = readiness_Course_suitable_passages(course, 1, 2);
+  EXPECT(readings.size == 0);
+  readiness_drop_ReadingList(&readings);
+
+  readings = readiness_Course_suitable_passages(course, 1, 3);
+  EXPECT(readings.size == 1 && readings.data[0].passage == 0 && readings.data[0].footnote_count == 3);
+  readiness_drop_ReadingList(&readings);
+}
+
 static void names_are_copied(readiness_Course *course) {
   char buffer[] = "ἀμήν";
   readiness_TaggedWord word = {.dictionary_form = bytes(buffer), .grammar = {NULL, 0}};
@@ -100,6 +110,7 @@ int main(void) {
   void (*tests[])(readiness_Course *) = {
     first_lesson_follows_the_plan,
     footnotes_say_what_is_missing,
+    a_passage_suits_a_large_enough_allowance,
     names_are_copied,
     bad_input_is_refused_without_stopping,
   };

@@ -1,0 +1,48 @@
+// Chooses the passages that a class can read with a few footnotes.
+
+import ./index { PassageNumber }
+import ./passage { Passage }
+import ./plan { Lesson, Plan }
+
+// A suitable passage, and how many footnotes it needs.
+pub data Reading { passage: PassageNumber, footnote_count: Size }
+
+// **Rule 5.** The readings are exactly the passages that need no more footnotes than are allowed.
+pub spec fn are_suitable(
+  readings: [Reading],
+  passages: [Passage],
+  plan: Plan,
+  lesson: Lesson,
+  max_footnotes: Int,
+) -> Bool {
+  (every reading in readings {
+    reading.passage < passages.size
+      and reading.footnote_count == passages[reading.passage].count_footnotes(plan, lesson)
+      and reading.footnote_count <= max_footnotes
+  })
+    and every number, passage in passages {
+      passage.count_footnotes(plan, lesson) > max_footnotes
+        or any reading in readings { reading.passage == number }
+    }
+}
+
+// Returns the readings with the fewest footnotes first, and ties in the passages' own order.
+pub fn suitable_passages(
+  passages: [Passage],
+  plan: Plan,
+  lesson: Lesson,
+  max_footnotes: u32,
+) -> List<Reading> {
+  claim are_suitable(result, passages, plan, lesson, max_footnotes)
+
+  var readings = List<Reading>()
+  for number, passage in passages {
+    footnote_count = passage.count_footnotes(plan, lesson)
+    if footnote_count <= max_footnotes {
+      readings.push(Reading { passage: number, footnote_count })
+    }
+  }
+
+  readings.sort_by_int(reading => reading.footnote_count)
+  readings
+}
