@@ -1,6 +1,7 @@
 // An index of Greek passages against a class's growing vocabulary and grammar. The caller keeps the
 // texts. It adds each passage's tags, says which lesson teaches what, and asks what can be read.
 
+import ./core/advice { Gain, most_useful_word }
 import ./core/catalog { BadName, Catalog, Item, Kind, read_item }
 import ./core/index { Index, PassageNumber, is_first_lesson, is_no_later }
 import ./core/passage { Passage, are_footnotes }
@@ -26,6 +27,9 @@ pub data Footnote {
   // The word's topics that haven't been taught, sorted by their bytes.
   new_grammar: List<Text>,
 }
+
+// A word to teach, and what teaching it would do.
+pub data Suggestion { dictionary_form: Text, gain: Gain }
 
 // One class's passages and lessons.
 pub type Course { catalog: Catalog, index: Index }
@@ -162,4 +166,12 @@ export fn Course.suitable_passages(self, lesson: Lesson, max_footnotes: u32) -> 
   claim are_suitable(result, @index.passages, @index.plan, lesson, max_footnotes)
 
   suitable_passages(@index.passages, @index.plan, lesson, max_footnotes)
+}
+
+// Returns the untaught dictionary form that would make the most passages suitable if it were added
+// to a lesson. A tie goes to the one that removes the most footnotes, then to the one that's in the
+// most passages, and then to the one that comes first in them. Returns none if all are taught.
+export fn Course.next_word(self, lesson: Lesson, max_footnotes: u32) -> Suggestion? {
+  (form, gain) = try most_useful_word(@index.passages, @index.plan, lesson, max_footnotes)
+  Suggestion { dictionary_form: @name_of(form), gain }
 }

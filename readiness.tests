@@ -84,3 +84,44 @@ test "suitable passages come with the fewest footnotes first" {
   expect course.suitable_passages(1, u32.max_value()).map(reading => reading.passage)
     == [2, 1, 3, 0]
 }
+
+fn course_of(passages: [Str]) -> Course {
+  var course = Course.new()
+  for text in passages { _ = course.add(text) }
+  course
+}
+
+test "a rare word that opens a passage beats a common one that opens none" {
+  course = course_of(["καί ὁ θεός", "καί ὁ λόγος", "ἀμήν ἀμήν"])
+  expect course.next_word(1, 0) == Suggestion {
+    dictionary_form: "ἀμήν",
+    gain: Gain { passages_opened: 1, footnotes_removed: 1, passages_with_word: 1 },
+  }
+
+  // With two footnotes allowed, the last passage is open already. καί comes before ὁ.
+  expect course.next_word(1, 2) == Suggestion {
+    dictionary_form: "καί",
+    gain: Gain { passages_opened: 2, footnotes_removed: 2, passages_with_word: 2 },
+  }
+}
+
+test "a word opens nothing until its grammar is taught" {
+  var course = course_of(["λύω:aorist", "λύω:aorist", "ἀμήν"])
+  _ = course.teach(:topic, "aorist", 2)
+  expect course.next_word(1, 0)?.dictionary_form == "ἀμήν"
+  expect course.next_word(2, 0)?.dictionary_form == "λύω"
+}
+
+test "if no word helps yet, the one in the most passages is suggested" {
+  course = course_of(["θεός:dative θεός:genitive θεός:vocative", "ὁ:dative", "ὁ:dative"])
+  expect course.next_word(1, 0)?.dictionary_form == "ὁ"
+}
+
+test "a word from a later lesson is suggested, but never one that's taught or in no passage" {
+  var course = course_of(["λύω:aorist"])
+  _ = course.teach(:word, "καί", 9)
+  _ = course.teach(:word, "λύω", 5)
+  expect course.next_word(4, 0)?.dictionary_form == "λύω"
+  expect course.next_word(5, 0) is none
+  expect Course.new().next_word(1, 0) is none
+}

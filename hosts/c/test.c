@@ -78,6 +78,19 @@ static void a_passage_suits_a_large_enough_allowance(readiness_Course *course) {
   readiness_drop_ReadingList(&readings);
 }
 
+static void words_are_suggested_until_all_are_taught(readiness_Course *course) {
+  teach(course, readiness_Kind_topic, "nominative", 1);
+  teach(course, readiness_Kind_topic, "genitive", 1);
+  readiness_SuggestionOrNone next = readiness_Course_next_word(course, 1, 1);
+  EXPECT(next.is_some && is_text(next.value.dictionary_form, "λόγος"));
+  EXPECT(next.value.gain.passages_opened == 1 && next.value.gain.footnotes_removed == 2);
+  readiness_drop_SuggestionOrNone(&next);
+
+  teach(course, readiness_Kind_word, "λόγος", 1);
+  teach(course, readiness_Kind_word, "καί", 1);
+  EXPECT(!readiness_Course_next_word(course, 1, 1).is_some);
+}
+
 static void names_are_copied(readiness_Course *course) {
   char buffer[] = "ἀμήν";
   readiness_TaggedWord word = {.dictionary_form = bytes(buffer), .grammar = {NULL, 0}};
@@ -111,6 +124,7 @@ int main(void) {
     first_lesson_follows_the_plan,
     footnotes_say_what_is_missing,
     a_passage_suits_a_large_enough_allowance,
+    words_are_suggested_until_all_are_taught,
     names_are_copied,
     bad_input_is_refused_without_stopping,
   };
