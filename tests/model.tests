@@ -1,0 +1,171 @@
+// Compares the library with a slow model that's written from the spec's words. The model keeps no
+// index, and finds the next word by trying each one.
+
+import ../readiness { Course }
+import ../core/tagging { TaggedWord }
+
+// There are few of each, so that random steps often meet.
+type Form = logos | theos | kai | lego
+type Topic = dative | plural | aorist
+type ModelLesson = Int where 1 <= it <= 3
+
+data ModelWord { form: Form, topics: List<Topic> } where topics.size <= 3
+data ModelPassage { words: List<ModelWord> } where 1 <= words.size <= 5
+
+type Step = add(ModelPassage) | move_word(Form, ModelLesson?) | move_topic(Topic, ModelLesson?)
+type Steps = List<Step> where it.size <= 30
+
+data Model {
+  passages: List<ModelPassage> = [],
+  word_lessons: Map<Form, Int?> = Map(),
+  topic_lessons: Map<Topic, Int?> = Map(),
+}
+
+fn Model.has_word(self, form: Form, lesson: Int) -> Bool {
+  @word_lessons.get(form) is some(some(taught)) and taught <= lesson
+}
+
+fn Model.has_topic(self, topic: Topic, lesson: Int) -> Bool {
+  @topic_lessons.get(topic) is some(some(taught)) and taught <= lesson
+}
+
+fn is_same_word(a: ModelWord, b: ModelWord) -> Bool {
+  a.form == b.form and Topic.all.all(topic => a.topics.has(topic) == b.topics.has(topic))
+}
+
+fn Model.footnotes(self, passage: ModelPassage, lesson: Int) -> List<Int> {
+  var positions = List<Int>()
+  for position, word in passage.words {
+    is_known = @has_word(word.form, lesson) and word.topics.all(topic => @has_topic(topic, lesson))
+    is_noted = positions.any(earlier => is_same_word(passage.words[earlier], word))
+    if not is_known and not is_noted { positions.push(position) }
+  }
+
+  positions
+}
+
+fn Model.first_lesson(self, passage: ModelPassage) -> Int? {
+  for lesson in 0..=4 {
+    if @footnotes(passage, lesson).is_empty() { return lesson }
+  }
+
+  none
+}
+
+// Returns the number of each suitable passage, and how many footnotes it has.
+fn Model.suitable(self, lesson: Int, allowance: Int) -> List<(Int, Int)> {
+  var found = List<(Int, Int)>()
+  for count in 0..=allowance {
+    for number, passage in @passages {
+      if @footnotes(passage, lesson).size == count { found.push((number, count)) }
+    }
+  }
+
+  found
+}
+
+fn Model.all_footnotes(self, lesson: Int) -> Int {
+  @passages.sum(passage => @footnotes(passage, lesson).size)
+}
+
+fn Model.passages_with(self, form: Form) -> Int {
+  @passages.count(passage => passage.words.any(word => word.form == form))
+}
+
+fn Model.next_word(self, lesson: Int, allowance: Int) -> (Text, (Int, Int, Int))? {
+  var best: (Text, (Int, Int, Int))? = none
+  for word in @passages.flat_map(passage => passage.words) {
+    if @has_word(word.form, lesson) { continue }
+    var after = copy self
+    after.word_lessons[word.form] = lesson
+    gain = (
+      after.suitable(lesson, allowance).size - @suitable(lesson, allowance).size,
+      @all_footnotes(lesson) - after.all_footnotes(lesson),
+      @passages_with(word.form),
+    )
+
+    if best is some((_, best_gain)) and gain <= best_gain { continue }
+    best = (word.form.name, gain)
+  }
+
+  best
+}
+
+fn take_step(edit course: Course, edit model: Model, step: Step) {
+  match step {
+    :add(passage) => {
+      topics = passage.words.map(word => word.topics.map(topic => topic.name.bytes))
+      var words = List<TaggedWord>()
+      for at, word in passage.words {
+        words.push(TaggedWord { dictionary_form: word.form.name, grammar: topics[at] })
+      }
+
+      expect course.add_passage(words) == model.passages.size
+      model.passages.push(passage)
+    }
+    :move_word(form, to) => {
+      count = if to is some(lesson) {
+        course.teach(:word, form.name, lesson)
+      } else {
+        course.unteach(:word, form.name)
+      }
+
+      expect count == model.passages_with(form)
+      model.word_lessons[form] = to
+    }
+    :move_topic(topic, to) => {
+      count = if to is some(lesson) {
+        course.teach(:topic, topic.name, lesson)
+      } else {
+        course.unteach(:topic, topic.name)
+      }
+
+      expect count
+        == model.passages.count(passage => passage.words.any(word => word.topics.has(topic)))
+      model.topic_lessons[topic] = to
+    }
+  }
+}
+
+fn expect_same_footnotes(course: Course, model: Model, number: Int, lesson: Int) {
+  passage = model.passages[number]
+  notes = course.footnotes(number, lesson)
+  expect notes.map(note => note.position) == model.footnotes(passage, lesson)
+  for note in notes {
+    word = passage.words[note.position]
+    new_topics =
+      Topic.all.filter(topic => word.topics.has(topic) and not model.has_topic(topic, lesson))
+    expect note.dictionary_form == word.form.name
+    expect note.is_new_word == not model.has_word(word.form, lesson)
+    expect note.new_grammar == new_topics.map(topic => "{topic.name}").sorted()
+  }
+}
+
+fn expect_same_advice(course: Course, model: Model, lesson: Int, allowance: u32) {
+  readings = course.suitable_passages(lesson, allowance)
+  expect readings.map(reading => (Int(reading.passage), Int(reading.footnote_count)))
+    == model.suitable(lesson, allowance)
+
+  suggestion = course.next_word(lesson, allowance).map(next => {
+    gain: (Int, Int, Int) =
+      (next.gain.passages_opened, next.gain.footnotes_removed, next.gain.passages_with_word)
+    (next.dictionary_form, gain)
+  })
+
+  expect suggestion == model.next_word(lesson, allowance)
+}
+
+test "a course agrees with the model" (steps: Steps) {
+  var course = Course.new(), model = Model {}
+  for step in steps {
+    take_step(edit course, edit model, step)
+    for number, passage in model.passages {
+      expect course.first_lesson(number) == model.first_lesson(passage)
+    }
+  }
+
+  for lesson in 0..=3 {
+    for number in 0..model.passages.size { expect_same_footnotes(course, model, number, lesson) }
+    for allowance in [u32(0), 1, 2] { expect_same_advice(course, model, lesson, allowance) }
+  }
+}
