@@ -1,7 +1,7 @@
 // An index of Greek passages against a class's growing vocabulary and grammar. The caller keeps the
 // texts. It adds each passage's tags, says which lesson teaches what, and asks what can be read.
 
-import ./core/advice { Gain, most_useful_word }
+import ./core/advice { Gain, most_useful_word, opened_by }
 import ./core/catalog { BadName, Catalog, Item, Kind, read_item }
 import ./core/index { Index, PassageNumber, is_first_lesson, is_no_later }
 import ./core/passage { Passage, are_footnotes }
@@ -172,6 +172,23 @@ export fn Course.suitable_passages(self, lesson: Lesson, max_footnotes: u32) -> 
 // to a lesson. A tie goes to the one that removes the most footnotes, then to the one that's in the
 // most passages, and then to the one that comes first in them. Returns none if all are taught.
 export fn Course.next_word(self, lesson: Lesson, max_footnotes: u32) -> Suggestion? {
+  claim if result is some(next) {
+    (any form, item in @catalog.items {
+      item.name == next.dictionary_form
+        and not @index.plan.has_taught(form, lesson)
+        and opened_by(form, @index.passages, @index.plan, lesson, max_footnotes)
+          == next.gain.passages_opened
+    })
+      and every other: ItemId {
+        opened_by(other, @index.passages, @index.plan, lesson, max_footnotes)
+          <= next.gain.passages_opened
+      }
+  } else {
+    every passage in @index.passages {
+      every word in passage.words { @index.plan.has_taught(word.dictionary_form, lesson) }
+    }
+  }
+
   (form, gain) = try most_useful_word(@index.passages, @index.plan, lesson, max_footnotes)
   Suggestion { dictionary_form: @name_of(form), gain }
 }

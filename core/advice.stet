@@ -1,7 +1,7 @@
 // Finds the dictionary form that's most useful to teach next.
 
-import ./passage { Passage, Word }
-import ./plan { ItemId, Lesson, Plan }
+import ./passage { Passage, Word, knows }
+import ./plan { ItemId, Lesson, Plan, is_reached }
 
 // What the class would gain at a lesson, if that lesson taught one more dictionary form.
 pub data Gain {
@@ -17,6 +17,35 @@ pub data Gain {
 
 const no_gain = Gain { passages_opened: 0, footnotes_removed: 0, passages_with_word: 0 }
 
+// Says whether a word would be known if one more dictionary form were taught.
+pub spec fn knows_with(form: ItemId, plan: Plan, lesson: Lesson, word: Word) -> Bool {
+  (word.dictionary_form == form or is_reached(plan.lesson_of(word.dictionary_form), lesson))
+    and every topic in word.grammar { is_reached(plan.lesson_of(topic), lesson) }
+}
+
+pub spec fn footnotes_with(form: ItemId, passage: Passage, plan: Plan, lesson: Lesson) -> Int {
+  passage.first_positions.count(at => not knows_with(form, plan, lesson, passage.words[at]))
+}
+
+// How many passages need too many footnotes now, and wouldn't if a dictionary form were taught.
+pub spec fn opened_by(
+  form: ItemId,
+  passages: [Passage],
+  plan: Plan,
+  lesson: Lesson,
+  max_footnotes: Int,
+) -> Int {
+  passages.count(passage => {
+    footnotes_with(form, passage, plan, lesson)
+      <= max_footnotes
+      < passage.count_footnotes(plan, lesson)
+  })
+}
+
+pub spec fn is_new_in(form: ItemId, passage: Passage, plan: Plan, lesson: Lesson) -> Bool {
+  not plan.has_taught(form, lesson) and any word in passage.words { word.dictionary_form == form }
+}
+
 // Returns none if every dictionary form in the passages has been taught. Gains are compared by
 // their fields in order, and a tie goes to the word that comes first in the passages.
 pub fn most_useful_word(
@@ -25,6 +54,19 @@ pub fn most_useful_word(
   lesson: Lesson,
   max_footnotes: u32,
 ) -> (ItemId, Gain)? {
+  // **Rule 6.** No other word would open up more passages.
+  claim if result is some((best, gain)) {
+    (any passage in passages { is_new_in(best, passage, plan, lesson) })
+      and gain.passages_opened == opened_by(best, passages, plan, lesson, max_footnotes)
+      and every other: ItemId {
+        opened_by(other, passages, plan, lesson, max_footnotes) <= gain.passages_opened
+      }
+  } else {
+    every passage in passages {
+      every word in passage.words { plan.has_taught(word.dictionary_form, lesson) }
+    }
+  }
+
   candidates = gains(passages, plan, lesson, max_footnotes).into_list()
   candidates.max_by(
     ((_, gain)) => (gain.passages_opened, gain.footnotes_removed, gain.passages_with_word)
@@ -33,25 +75,79 @@ pub fn most_useful_word(
 
 // Works out the gain from each untaught dictionary form, in one pass over the passages.
 fn gains(passages: [Passage], plan: Plan, lesson: Lesson, max_footnotes: u32) -> Map<ItemId, Gain> {
+  claim every form: ItemId {
+    result.has(form) == any passage in passages { is_new_in(form, passage, plan, lesson) }
+  }
+
+  claim every form: ItemId {
+    opened_in(result, form) == opened_by(form, passages, plan, lesson, max_footnotes)
+  }
+
   var totals = Map<ItemId, Gain>()
-  for passage in passages {
-    excess = passage.count_footnotes(plan, lesson) - max_footnotes
-    for form, removed in removable_footnotes(passage, plan, lesson) {
-      edit gain = totals.get_or_insert(form, no_gain)
-      if 0 < excess <= removed { gain.passages_opened += 1 }
-      gain.footnotes_removed += removed
-      gain.passages_with_word += 1
+  for number, passage in passages {
+    invariant every form: ItemId {
+      totals.has(form) == any done in passages[..number] { is_new_in(form, done, plan, lesson) }
     }
+
+    invariant every form: ItemId {
+      opened_in(totals, form) == opened_by(form, passages[..number], plan, lesson, max_footnotes)
+    }
+
+    excess = passage.count_footnotes(plan, lesson) - max_footnotes
+    add_gains(edit totals, removable_footnotes(passage, plan, lesson), excess)
   }
 
   totals
 }
 
+spec fn opened_in(totals: Map<ItemId, Gain>, form: ItemId) -> Int {
+  totals.get(form)?.passages_opened else 0
+}
+
+// Adds the gains from one passage, which needs `excess` more footnotes than are allowed.
+fn add_gains(edit totals: Map<ItemId, Gain>, removable: Map<ItemId, Size>, excess: Int) {
+  claim every form: ItemId {
+    totals.has(form) == ((old totals).has(form) or removable.has(form))
+  }
+
+  claim every form: ItemId {
+    opened_in(totals, form)
+      == opened_in(old totals, form) + Int(0 < excess <= (removable.get(form) else 0))
+  }
+
+  for form, removed in removable {
+    edit gain = totals.get_or_insert(form, no_gain)
+    if 0 < excess <= removed { gain.passages_opened += 1 }
+    gain.footnotes_removed += removed
+    gain.passages_with_word += 1
+  }
+}
+
 // Returns each untaught dictionary form in a passage, with the number of footnotes that teaching it
 // would remove. A form of it whose grammar hasn't been taught keeps its footnote.
 fn removable_footnotes(passage: Passage, plan: Plan, lesson: Lesson) -> Map<ItemId, Size> {
+  claim every form: ItemId { result.has(form) == is_new_in(form, passage, plan, lesson) }
+  claim every form: ItemId {
+    (result.get(form) else 0)
+      == passage.count_footnotes(plan, lesson) - footnotes_with(form, passage, plan, lesson)
+  }
+
   var counts = Map<ItemId, Size>()
-  for position in passage.first_positions {
+  for step, position in passage.first_positions {
+    invariant every form: ItemId {
+      counts.has(form)
+        == (not plan.has_taught(form, lesson) and any at in passage.first_positions[..step] {
+          passage.words[at].dictionary_form == form
+        })
+    }
+
+    invariant every form: ItemId {
+      done = passage.first_positions[..step]
+      (counts.get(form) else 0)
+        == done.count(at => not passage.words[at].is_known(plan, lesson))
+          - done.count(at => not knows_with(form, plan, lesson, passage.words[at]))
+    }
+
     word = passage.words[position]
     if plan.has_taught(word.dictionary_form, lesson) { continue }
     counts.get_or_insert(word.dictionary_form, 0) += Int(word.has_known_grammar(plan, lesson))
