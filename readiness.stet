@@ -1,6 +1,9 @@
 // An index of Greek passages against a class's growing vocabulary and grammar. The caller keeps the
 // texts. It adds each passage's tags, says which lesson teaches what, and asks what can be read.
 
+// A panic would end the caller's whole program.
+must only panic explicitly
+
 import ./core/advice { Gain, most_useful_word, opened_by }
 import ./core/catalog { BadName, Catalog, Item, Kind, read_item }
 import ./core/index { Index, PassageNumber, is_first_lesson, is_no_later }
@@ -36,6 +39,14 @@ pub type Course { catalog: Catalog, index: Index }
   // A name that's seen for the first time hasn't been taught.
   claim every id: ItemId {
     id < @catalog.items.size or @index.plan.lesson_of(id) is none
+  }
+
+  // Every tag in a passage has a name.
+  claim every passage in @index.passages {
+    every word in passage.words {
+      word.dictionary_form < @catalog.items.size
+        and every id in word.grammar { id < @catalog.items.size }
+    }
   }
 
 spec fn Course.lesson_of(self, item: Item) -> Lesson? {
@@ -158,7 +169,11 @@ export fn Course.footnotes(self, passage: Int, lesson: Lesson) -> List<Footnote>
   })
 }
 
-fn Course.name_of(self, id: ItemId) -> Text { @catalog.items[id].name }
+fn Course.name_of(self, id: ItemId) -> Text {
+  proved require id < @catalog.items.size
+
+  @catalog.items[id].name
+}
 
 // Returns the passages that need at most `max_footnotes` footnotes at a lesson. Those with the
 // fewest come first, and ties are in the order that the passages were added.

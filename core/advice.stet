@@ -118,7 +118,8 @@ fn add_gains(edit totals: Map<ItemId, Gain>, removable: Map<ItemId, Size>, exces
   for form, removed in removable {
     edit gain = totals.get_or_insert(form, no_gain)
     if 0 < excess <= removed { gain.passages_opened += 1 }
-    gain.footnotes_removed += removed
+    gain.footnotes_removed = Size.of(gain.footnotes_removed + removed)
+      else panic("there are no more footnotes than words in memory")
     gain.passages_with_word += 1
   }
 }
