@@ -12,3 +12,9 @@ compile() {
 compile test
 dist/test
 if command -v valgrind >/dev/null; then valgrind -q --leak-check=full --error-exitcode=1 dist/test; fi
+
+# These are about the size of the New Testament and the Septuagint together, in verses, and of the
+# New Testament as one passage.
+compile scale
+dist/scale 750000 20 17000
+dist/scale 138000 138000 5400
