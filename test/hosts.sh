@@ -13,6 +13,10 @@ compile test
 dist/test
 if command -v valgrind >/dev/null; then valgrind -q --leak-check=full --error-exitcode=1 dist/test; fi
 
+compile course
+dist/course > dist/course.out
+diff hosts/c/course.expected dist/course.out
+
 # These are about the size of the New Testament and the Septuagint together, in verses, and of the
 # New Testament as one passage.
 compile scale

@@ -1,0 +1,22 @@
+Readable with no footnotes:
+  John 1:1a    lesson 9
+  John 1:1c    lesson 9
+  1 John 4:8b  lesson 2
+  John 11:25a  not in any lesson yet
+
+Lesson 1, with at most 1 footnote:
+  1 John 4:8b  ὁ θεὸς ἀγάπη ἐστίν
+    * ἀγάπη: new word ἀγάπη
+  Teach next: λόγος, which opens 0 more
+
+Lesson 2, with at most 1 footnote:
+  1 John 4:8b  ὁ θεὸς ἀγάπη ἐστίν
+  John 1:1c    καὶ θεὸς ἦν ὁ λόγος
+    * ἦν: from εἰμί, imperfect
+  Teach next: ἀνάστασις, which opens 1 more
+
+With the imperfect moved to lesson 2:
+  John 1:1a    lesson 3
+  John 1:1c    lesson 2
+  1 John 4:8b  lesson 2
+  John 11:25a  not in any lesson yet
