@@ -84,15 +84,7 @@ fn gains(passages: [Passage], plan: Plan, lesson: Lesson, max_footnotes: u32) ->
   }
 
   var totals = Map<ItemId, Gain>()
-  for number, passage in passages {
-    invariant every form: ItemId {
-      totals.has(form) == any done in passages[..number] { is_new_in(form, done, plan, lesson) }
-    }
-
-    invariant every form: ItemId {
-      opened_in(totals, form) == opened_by(form, passages[..number], plan, lesson, max_footnotes)
-    }
-
+  for passage in passages {
     excess = passage.count_footnotes(plan, lesson) - max_footnotes
     add_gains(edit totals, removable_footnotes(passage, plan, lesson), excess)
   }

@@ -105,6 +105,8 @@ pub fn Index.move(edit self, item: ItemId, lesson: Lesson?) {
 
   @plan.move(item, lesson)
   users = users_of(@needed_by, item)
+
+  // A passage that doesn't need the item is still right, so only those that do are visited.
   prove every number, passage in @passages {
     users.has(number) or is_first_lesson(@first_lessons[number], passage, @plan)
   }

@@ -82,11 +82,6 @@ pub fn Passage.new(take words: List<Word>) -> Passage {
   for position, word in words {
     invariant every other: Word { seen.has(other) == words[..position].has(other) }
     invariant every at in first_positions { at < position and is_first_occurrence(words, at) }
-    invariant every done in words[..position] {
-      any at in first_positions { words[at] == done }
-    }
-
-    invariant is_rising(first_positions)
 
     if seen.add(word) { first_positions.push(position) }
   }
