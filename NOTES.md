@@ -25,3 +25,10 @@
   breathings and capitals matter, so τίς isn't τις. Homographs need names of their own.
 - A word and a topic with the same name are different things.
 - Any 64-bit whole number is a lesson, and what a lesson teaches counts as known in that lesson.
+- A passage with no words is refused. A word may have no grammar, and its topics' order and repeats
+  don't matter.
+- A word or a topic is in at most one lesson, so teaching it again moves it.
+- A word that's planned for a later lesson can be suggested. So can one that opens no passage yet, if
+  no other does.
+- A passage can't be changed or removed, and nothing is saved. The caller builds a new course from
+  its own texts.
