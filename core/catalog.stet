@@ -12,11 +12,26 @@ pub data Item { kind: Kind, name: Text }
 // A name is refused if it isn't UTF-8, or has nothing but white space.
 pub type BadName = not_utf8 | blank
 
+// Returns why a name has to be refused, or none if it has to be accepted.
+pub spec fn problem_with(name: [u8]) -> BadName? {
+  text = name.utf8() else return :not_utf8
+  if unicode.trim(text).is_empty() { :blank } else { none }
+}
+
+// Says whether the caller's bytes mean this item: all of them, apart from the white space around
+// them, in NFC.
+pub spec fn means(kind: Kind, name: [u8], item: Item) -> Bool {
+  item.kind == kind
+    and name.utf8() is some(text)
+    and item.name == unicode.nfc_spec(unicode.trim(text))
+}
+
 // Greek has several encodings that look the same, such as ό with a tonos, with an oxia or with a
 // combining accent. A corpus and a keyboard often differ in that, so names are compared in NFC.
 // Accents, breathings and capitals are kept, since they tell words such as εἰς and εἷς apart.
 pub fn read_item(kind: Kind, name: [u8]) -> Item fails BadName {
-  claim if succeeds { result.kind == kind }
+  claim if succeeds { problem_with(name) is none and means(kind, name, result) }
+  claim if fails problem { problem_with(name) == problem }
 
   text = unicode.trim(name.utf8() else fail :not_utf8)
   if text.is_empty() { fail :blank }

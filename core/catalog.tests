@@ -5,10 +5,50 @@ test "the encodings of one accent make the same name" {
   expect word(each("λ\u{3cc}γος", "λ\u{1f79}γος", "λο\u{301}γος")).name == "λ\u{3cc}γος"
 }
 
+test "a breathing, an accent and an iota subscript can be typed apart from their letter" {
+  expect word(each("\u{1f84}δω", "α\u{313}\u{301}\u{345}δω", "α\u{345}\u{313}\u{301}δω")).name
+    == "\u{1f84}δω"
+}
+
+// NFKC would change each of these, and so merge two names that a corpus keeps apart.
+test "a homograph's raised number, a letter's other shape and a spacing accent are kept" {
+  name = each("δέω²", "\u{3d0}ίος", "λόγο\u{3f2}", "δ\u{1fbd}", "aorist\u{a0}passive")
+  expect read_item(each(Kind.all), name).name == name
+}
+
+test "a long name is kept whole" {
+  name = "λοπαδοτεμαχοσελαχογαλεο".repeat(3000)
+  expect read_item(each(Kind.all), name).name == name
+}
+
+// The caller passes a footnote's or a suggestion's name back to `teach`.
+test "a name that the library gives out means the same item" (kind: Kind, typed: List<Piece>) {
+  item = read_item(kind, typed.map(piece => piece.text).join("")) catch :blank {
+    expect typed.all(piece => piece is :space | :en_quad)
+    return
+  }
+
+  expect read_item(kind, item.name) == item
+}
+
+// NFC changes some of these alone, and others by what they're next to.
+table Piece | text: Str {
+  alpha     | "α"
+  with_oxia | "\u{1f71}"
+  acute     | "\u{301}"
+  breathing | "\u{313}"
+  subscript | "\u{345}"
+  lone_oxia | "\u{1ffd}"
+  space     | " "
+  en_quad   | "\u{2000}"
+}
+
 expect word("εἰς") != word("εἷς")
 expect word("τίς") != word("τις")
 expect word("Στέφανος") != word("στέφανος")
 expect word(" λόγος\r\n") == word("λόγος")
+expect word("\u{a0}λόγος\u{2003}") == word("λόγος")
+expect word("ὁ ὤν") != word("ὁὤν")
 expect word("") fails :blank
 expect word(" \u{a0}\t") fails :blank
 
