@@ -10,7 +10,10 @@ import ./core/index { Index, PassageNumber, is_first_lesson, is_no_later }
 import ./core/passage { Passage, are_footnotes }
 import ./core/plan { ItemId, Lesson }
 import ./core/readings { Reading, are_suitable, suitable_passages }
-import ./core/tagging { NamedWord, TaggedWord, number_words, read_word, stands_for }
+import ./core/tagging {
+  NamedWord, TaggedWord, has_problem, is_read_from, is_tagged_as, is_well_tagged, number_words,
+  read_word,
+}
 
 // The word at this position, counted from 0, has a dictionary form or a topic that can't be read.
 pub data BadTag { position: Size, problem: BadName }
@@ -71,12 +74,14 @@ export fn Course.add_passage(edit self, words: [TaggedWord]) -> PassageNumber fa
       and identical(@index.passages[..result], old @index.passages)
   }
 
-  // The passage has the tags that the caller gave it.
-  claim if read_passage(words) returns named {
-    succeeds
-      and @index.passages[result].words.size == named.size
+  claim succeeds == is_acceptable(words)
+  claim if fails refusal { is_reason(refusal, words) }
+
+  // The passage has all of the caller's words, each with just the tags that the caller gave it.
+  claim if succeeds {
+    @index.passages[result].words.size == words.size
       and every at, word in @index.passages[result].words {
-        stands_for(word, named[at], @catalog.items)
+        is_tagged_as(word, words[at], @catalog.items)
       }
   }
 
@@ -84,7 +89,29 @@ export fn Course.add_passage(edit self, words: [TaggedWord]) -> PassageNumber fa
   @index.add(Passage(number_words(edit @catalog, named)))
 }
 
+spec fn is_acceptable(words: [TaggedWord]) -> Bool {
+  words.size > 0 and every word in words { is_well_tagged(word) }
+}
+
+// Says whether a refusal is true of a passage. A bad tag has to be in its first word that has one.
+spec fn is_reason(refusal: BadPassage, words: [TaggedWord]) -> Bool {
+  match refusal {
+    :no_words => words.size == 0
+    :bad_tag(tag) => {
+      tag.position < words.size
+        and has_problem(words[tag.position], tag.problem)
+        and every word in words[..tag.position] { is_well_tagged(word) }
+    }
+  }
+}
+
 fn read_passage(words: [TaggedWord]) -> List<NamedWord> fails BadPassage {
+  claim succeeds == is_acceptable(words)
+  claim if fails refusal { is_reason(refusal, words) }
+  claim if succeeds {
+    result.size == words.size and every at, word in result { is_read_from(word, words[at]) }
+  }
+
   // An empty passage would be offered as readable in every lesson.
   if words.is_empty() { fail :no_words }
 

@@ -18,6 +18,39 @@ test "a passage's first lesson follows its words and topics as they're moved" {
   expect course.first_lesson(0) is none
 }
 
+test "a verb isn't known while any one of its tags is untaught" {
+  topics = ["aorist", "passive", "participle", "genitive", "masculine", "plural"]
+  missing = each(topics)
+  var course = Course.new()
+  _ = course.add("λύω:{topics.join(":")}")
+  _ = course.teach(:word, "λύω", 1)
+  for topic in topics {
+    if topic != missing { _ = course.teach(:topic, topic, 1) }
+  }
+
+  expect course.first_lesson(0) is none
+  expect course.teach(:topic, missing, 2) == 1
+  expect course.first_lesson(0) == 2
+}
+
+test "long names that differ only at their ends are different" {
+  var course = Course.new()
+  _ = course.add("προσκαρτέρησις:third-declension-singular")
+  expect course.teach(:word, "προσκαρτερέω", 1) == 0
+  expect course.teach(:topic, "third-declension-plural", 1) == 0
+  expect course.teach(:word, "προσκαρτέρησις", 2) == 1
+  expect course.teach(:topic, "third-declension-singular", 3) == 1
+  expect course.first_lesson(0) == 3
+}
+
+test "the last word of a long passage counts" {
+  var course = Course.new()
+  _ = course.add("καί ".repeat(5000) + "ἀμήν")
+  _ = course.teach(:word, "καί", 1)
+  expect course.first_lesson(0) is none
+  expect course.footnotes(0, 1).map(note => note.position) == [5000]
+}
+
 test "lessons can be arranged before the passages are added" {
   var course = Course.new()
   expect course.teach(:word, "καί", 3) == 0
