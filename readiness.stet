@@ -7,8 +7,8 @@ must only panic explicitly
 import ./core/advice { Gain, most_useful_word, opened_by }
 import ./core/catalog { BadName, Catalog, Item, Kind, read_item }
 import ./core/index { Index, PassageNumber, is_first_lesson, is_no_later }
-import ./core/passage { Passage, are_footnotes }
-import ./core/plan { ItemId, Lesson }
+import ./core/passage { Passage, Word, are_footnotes }
+import ./core/plan { ItemId, Lesson, is_reached }
 import ./core/readings { Reading, are_suitable, suitable_passages }
 import ./core/tagging {
   NamedWord, TaggedWord, has_problem, is_read_from, is_tagged_as, is_well_tagged, number_words,
@@ -44,16 +44,23 @@ pub type Course { catalog: Catalog, index: Index }
     id < @catalog.items.size or @index.plan.lesson_of(id) is none
   }
 
-  // Every tag in a passage has a name.
+  // Every tag in a passage has a name, of the right kind.
   claim every passage in @index.passages {
-    every word in passage.words {
-      word.dictionary_form < @catalog.items.size
-        and every id in word.grammar { id < @catalog.items.size }
-    }
+    every word in passage.words { has_names(word, @catalog.items) }
   }
+
+spec fn has_names(word: Word, items: [Item]) -> Bool {
+  word.dictionary_form < items.size
+    and items[word.dictionary_form].kind == :word
+    and every id in word.grammar { id < items.size and items[id].kind == :topic }
+}
 
 spec fn Course.lesson_of(self, item: Item) -> Lesson? {
   @index.plan.lesson_of(try @catalog.find(item))
+}
+
+spec fn Course.has_taught(self, kind: Kind, name: Text, lesson: Lesson) -> Bool {
+  is_reached(@lesson_of(Item { kind, name }), lesson)
 }
 
 // Makes a course with no passages, in which nothing is taught.
@@ -183,17 +190,51 @@ export fn Course.footnotes(self, passage: Int, lesson: Lesson) -> List<Footnote>
     are_footnotes(result.map(note => note.position), @index.passages[passage], @index.plan, lesson)
   }
 
-  found = @index.passages.get(passage) else fail NoSuchPassage { number: passage }
-  found.footnotes(@index.plan, lesson).map(position => {
-    word = found.words[position]
-    new_topics = word.grammar.filter(topic => not @index.plan.has_taught(topic, lesson))
-    Footnote {
-      position,
-      dictionary_form: @name_of(word.dictionary_form),
-      is_new_word: not @index.plan.has_taught(word.dictionary_form, lesson),
-      new_grammar: new_topics.map(topic => @name_of(topic)).sorted(),
+  claim if succeeds {
+    every note in result {
+      @explains(note, @index.passages[passage].words[note.position], lesson)
     }
-  })
+  }
+
+  // A student is never shown a footnote with nothing new in it.
+  claim if succeeds {
+    every note in result { note.is_new_word or note.new_grammar.size > 0 }
+  }
+
+  found = @index.passages.get(passage) else fail NoSuchPassage { number: passage }
+  found.footnotes(@index.plan, lesson).map(at => @footnote(found.words[at], at, lesson))
+}
+
+// Says whether a footnote names a word's dictionary form, says truly whether that's new, and lists
+// exactly the word's untaught topics, once each and in order.
+spec fn Course.explains(self, note: Footnote, word: Word, lesson: Lesson) -> Bool {
+  items = @catalog.items
+  has_names(word, items)
+    and note.dictionary_form == items[word.dictionary_form].name
+    and note.is_new_word == not @has_taught(:word, note.dictionary_form, lesson)
+    and (every name in note.new_grammar {
+      not @has_taught(:topic, name, lesson) and any id in word.grammar { items[id].name == name }
+    })
+    and (every id in word.grammar {
+      @has_taught(:topic, items[id].name, lesson) or note.new_grammar.has(items[id].name)
+    })
+    and every i in 0..note.new_grammar.size {
+      every j in 0..i { note.new_grammar[j] < note.new_grammar[i] }
+    }
+}
+
+fn Course.footnote(self, word: Word, position: Size, lesson: Lesson) -> Footnote {
+  proved require has_names(word, @catalog.items)
+
+  claim result.position == position and @explains(result, word, lesson)
+
+  new_topics = word.grammar.filter(topic => not @index.plan.has_taught(topic, lesson))
+  Footnote {
+    position,
+    dictionary_form: @name_of(word.dictionary_form),
+    is_new_word: not @index.plan.has_taught(word.dictionary_form, lesson),
+    new_grammar: new_topics.map(topic => @name_of(topic)).sorted(),
+  }
 }
 
 fn Course.name_of(self, id: ItemId) -> Text {

@@ -107,6 +107,18 @@ test "a footnote says whether the word, its grammar or both are new" {
   expect course.footnotes(each(-1, 1), 1) fails NoSuchPassage { .. }
 }
 
+test "a footnote lists every untaught topic of a verb, once each" {
+  var course = Course.new()
+  _ = course.add("λύω:aorist:passive:participle:genitive:masculine:plural:aorist")
+  expect course.footnotes(0, 1)[0].new_grammar
+    == ["aorist", "genitive", "masculine", "participle", "passive", "plural"]
+
+  _ = course.teach(:topic, "masculine", 1)
+  _ = course.teach(:word, "plural", 1)
+  expect course.footnotes(0, 1)[0].new_grammar
+    == ["aorist", "genitive", "participle", "passive", "plural"]
+}
+
 test "suitable passages come with the fewest footnotes first" {
   var course = Course.new()
   for text in ["ὁ θεός ἀγάπη", "ὁ λόγος ὁ λόγος", "ὁ", "ὁ θεός"] { _ = course.add(text) }
