@@ -9,7 +9,7 @@ import ./core/catalog { BadName, Catalog, Item, Kind, read_item }
 import ./core/index { Index, PassageNumber, is_first_lesson, is_no_later }
 import ./core/passage { Passage, Word, are_footnotes }
 import ./core/plan { ItemId, Lesson, is_reached }
-import ./core/readings { Reading, are_suitable, suitable_passages }
+import ./core/readings { Reading, are_easiest_first, are_suitable, suitable_passages }
 import ./core/tagging {
   NamedWord, TaggedWord, has_problem, is_read_from, is_tagged_as, is_well_tagged, number_words,
   read_word,
@@ -247,6 +247,7 @@ fn Course.name_of(self, id: ItemId) -> Text {
 // fewest come first, and ties are in the order that the passages were added.
 export fn Course.suitable_passages(self, lesson: Lesson, max_footnotes: u32) -> List<Reading> {
   claim are_suitable(result, @index.passages, @index.plan, lesson, max_footnotes)
+  claim are_easiest_first(result)
 
   suitable_passages(@index.passages, @index.plan, lesson, max_footnotes)
 }

@@ -136,6 +136,23 @@ fn course_of(passages: [Str]) -> Course {
   course
 }
 
+test "the order holds for passages with many footnotes, and among many ties" {
+  sizes = List.filled_by(200, number => 1 + number * 17 % 40)
+  var course = Course.new()
+  for size in sizes {
+    _ = course.add(List.filled_by(size, at => "λόγος{at}").join(" "))
+  }
+
+  var expected = List<Reading>()
+  for count in 1..=35 {
+    for passage, size in sizes {
+      if size == count { expected.push(Reading { passage, footnote_count: count }) }
+    }
+  }
+
+  expect course.suitable_passages(1, 35) == expected
+}
+
 test "a rare word that opens a passage beats a common one that opens none" {
   course = course_of(["καί ὁ θεός", "καί ὁ λόγος", "ἀμήν ἀμήν"])
   expect course.next_word(1, 0) == Suggestion {

@@ -26,6 +26,18 @@ pub spec fn are_suitable(
     }
 }
 
+// Fewer footnotes come first, and then lower numbers. No passage is listed twice.
+pub spec fn are_easiest_first(readings: [Reading]) -> Bool {
+  every i in 0..readings.size {
+    every j in 0..i {
+      earlier = readings[j]
+      later = readings[i]
+      earlier.passage != later.passage
+        and (earlier.footnote_count, earlier.passage) < (later.footnote_count, later.passage)
+    }
+  }
+}
+
 // Returns the readings with the fewest footnotes first, and ties in the passages' own order.
 pub fn suitable_passages(
   passages: [Passage],
@@ -34,15 +46,34 @@ pub fn suitable_passages(
   max_footnotes: u32,
 ) -> List<Reading> {
   claim are_suitable(result, passages, plan, lesson, max_footnotes)
+  claim are_easiest_first(result)
 
   var readings = List<Reading>()
   for number, passage in passages {
+    invariant are_suitable(readings, passages[..number], plan, lesson, max_footnotes)
+    invariant are_in_passage_order(readings)
+
     footnote_count = passage.count_footnotes(plan, lesson)
     if footnote_count <= max_footnotes {
       readings.push(Reading { passage: number, footnote_count })
     }
   }
 
-  readings.sort_by_int(reading => reading.footnote_count)
+  sort_easiest_first(edit readings)
   readings
+}
+
+spec fn are_in_passage_order(readings: [Reading]) -> Bool {
+  every i in 0..readings.size {
+    every j in 0..i { readings[j].passage < readings[i].passage }
+  }
+}
+
+// The sort is stable, so it keeps ties in the passages' order.
+fn sort_easiest_first(edit readings: List<Reading>) {
+  proved require are_in_passage_order(readings)
+
+  claim is_permutation(readings, old readings) and are_easiest_first(readings)
+
+  readings.sort_by_int(reading => reading.footnote_count)
 }
