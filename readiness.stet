@@ -5,9 +5,9 @@
 must only panic explicitly
 
 import ./core/advice { Gain, most_useful_word, opened_by }
-import ./core/catalog { BadName, Catalog, Item, Kind, read_item }
+import ./core/catalog { BadName, Catalog, Item, Kind, problem_with, read_item }
 import ./core/index { Index, PassageNumber, is_first_lesson, is_no_later }
-import ./core/passage { Passage, Word, are_footnotes }
+import ./core/passage { Passage, Word, are_footnotes, has_tag }
 import ./core/plan { ItemId, Lesson, is_reached }
 import ./core/readings { Reading, are_easiest_first, are_suitable, suitable_passages }
 import ./core/tagging {
@@ -61,6 +61,11 @@ spec fn Course.lesson_of(self, item: Item) -> Lesson? {
 
 spec fn Course.has_taught(self, kind: Kind, name: Text, lesson: Lesson) -> Bool {
   is_reached(@lesson_of(Item { kind, name }), lesson)
+}
+
+spec fn Course.passages_with(self, item: Item) -> Int {
+  id = @catalog.find(item) else return 0
+  @index.passages.count(passage => any word in passage.words { has_tag(word, id) })
 }
 
 // Makes a course with no passages, in which nothing is taught.
@@ -133,8 +138,11 @@ fn read_passage(words: [TaggedWord]) -> List<NamedWord> fails BadPassage {
 // Puts a dictionary form or a grammar topic in a lesson, or moves it there from the lesson that it
 // was in. Returns how many passages have it so far, so 0 may mean that the name is misspelled.
 export fn Course.teach(edit self, kind: Kind, name: [u8], lesson: Lesson) -> Size fails BadName {
+  claim succeeds == (problem_with(name) is none)
+  claim if fails problem { problem_with(name) == problem }
   claim if fails { identical(self, old self) }
   claim if read_item(kind, name) returns item { succeeds and is_move(old self, self, item, lesson) }
+  claim if read_item(kind, name) returns item { succeeds and result == @passages_with(item) }
 
   // Moving an item earlier never makes any passage become readable later.
   claim if read_item(kind, name) returns item {
@@ -153,8 +161,11 @@ export fn Course.teach(edit self, kind: Kind, name: [u8], lesson: Lesson) -> Siz
 // Takes a dictionary form or a grammar topic out of its lesson, if it's in one. Returns how many
 // passages have it.
 export fn Course.unteach(edit self, kind: Kind, name: [u8]) -> Size fails BadName {
+  claim succeeds == (problem_with(name) is none)
+  claim if fails problem { problem_with(name) == problem }
   claim if fails { identical(self, old self) }
   claim if read_item(kind, name) returns item { succeeds and is_move(old self, self, item, none) }
+  claim if read_item(kind, name) returns item { succeeds and result == @passages_with(item) }
 
   id = @catalog.find(read_item(kind, name)) else return 0
   @index.move(id, none)
@@ -174,6 +185,7 @@ spec fn is_move(before: Course, after: Course, item: Item, lesson: Lesson?) -> B
 // a dictionary form or a topic that's in no lesson.
 export fn Course.first_lesson(self, passage: Int) -> Lesson? fails NoSuchPassage {
   claim succeeds == (0 <= passage < @index.passages.size)
+  claim if fails refusal { refusal.number == passage }
   claim if succeeds {
     is_first_lesson(result, @index.passages[passage], @index.plan)
   }
@@ -186,6 +198,7 @@ export fn Course.first_lesson(self, passage: Int) -> Lesson? fails NoSuchPassage
 export fn Course.footnotes(self, passage: Int, lesson: Lesson) -> List<Footnote>
     fails NoSuchPassage {
   claim succeeds == (0 <= passage < @index.passages.size)
+  claim if fails refusal { refusal.number == passage }
   claim if succeeds {
     are_footnotes(result.map(note => note.position), @index.passages[passage], @index.plan, lesson)
   }

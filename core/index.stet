@@ -1,6 +1,6 @@
 // Keeps each passage's first readable lesson up to date as the plan changes.
 
-import ./passage { Passage, is_readable }
+import ./passage { Passage, has_no_repeats, is_readable }
 import ./plan { ItemId, Lesson, Plan, is_reached }
 
 // Passages are numbered from 0, in the order that they were added.
@@ -31,6 +31,10 @@ pub type Index {
     every item in passage.needs { users_of(@needed_by, item).has(number) }
   }
 
+  claim every item: ItemId {
+    users_of(@needed_by, item).size == @passages.count(passage => passage.needs.has(item))
+  }
+
 pub spec fn is_first_lesson(first: Lesson?, passage: Passage, plan: Plan) -> Bool {
   every lesson: Lesson {
     is_reached(first, lesson) == is_readable(passage, plan, lesson)
@@ -51,6 +55,12 @@ fn add_user(
   items: [ItemId],
   user: PassageNumber,
 ) {
+  proved require has_no_repeats(items)
+
+  claim every item: ItemId {
+    users_of(needed_by, item).size == users_of(old needed_by, item).size + Int(items.has(item))
+  }
+
   claim every item: ItemId {
     every number: PassageNumber {
       users_of(needed_by, item).has(number)
@@ -59,6 +69,11 @@ fn add_user(
   }
 
   for at, needed in items {
+    invariant every item: ItemId {
+      users_of(needed_by, item).size
+        == users_of(old needed_by, item).size + Int(items[..at].has(item))
+    }
+
     invariant every item: ItemId {
       every number: PassageNumber {
         users_of(needed_by, item).has(number)
@@ -122,5 +137,7 @@ pub fn Index.move(edit self, item: ItemId, lesson: Lesson?) {
 }
 
 pub fn Index.count_passages_that_need(self, item: ItemId) -> Size {
+  claim result == @passages.count(passage => passage.needs.has(item))
+
   users_of(@needed_by, item).size
 }

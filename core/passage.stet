@@ -74,6 +74,11 @@ pub type Passage {
   claim every item: ItemId {
     @needs.has(item) == any word in @words { has_tag(word, item) }
   }
+  claim has_no_repeats(@needs)
+
+pub spec fn has_no_repeats(items: [ItemId]) -> Bool {
+  every at, item in items { not items[..at].has(item) }
+}
 
 pub fn Passage.new(take words: List<Word>) -> Passage {
   claim result.words == old words
@@ -94,6 +99,8 @@ fn tags_of(words: [Word]) -> List<ItemId> {
   claim every item: ItemId {
     result.has(item) == any word in words { has_tag(word, item) }
   }
+
+  claim has_no_repeats(result)
 
   var items = Set<ItemId>()
   for position, word in words {
