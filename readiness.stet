@@ -4,7 +4,7 @@
 // A panic would end the caller's whole program.
 must only panic explicitly
 
-import ./core/advice { Gain, most_useful_word, opened_by }
+import ./core/advice { Gain, counts_of, is_new_in, most_useful_word, opened_by, usefulness }
 import ./core/catalog { BadName, Catalog, Item, Kind, problem_with, read_item }
 import ./core/index { Index, PassageNumber, is_first_lesson, is_no_later }
 import ./core/passage { Passage, Word, are_footnotes, has_tag }
@@ -284,6 +284,18 @@ export fn Course.next_word(self, lesson: Lesson, max_footnotes: u32) -> Suggesti
     every passage in @index.passages {
       every word in passage.words { @index.plan.has_taught(word.dictionary_form, lesson) }
     }
+  }
+
+  // It's a dictionary form from a passage, all three counts are right, and no word has better ones.
+  claim if result is some(next) {
+    @catalog.find(Item { kind: :word, name: next.dictionary_form }) is some(form)
+      and (any passage in @index.passages { is_new_in(form, passage, @index.plan, lesson) })
+      and counts_of(next.gain)
+        == usefulness(form, @index.passages, @index.plan, lesson, max_footnotes)
+      and every other: ItemId {
+        usefulness(other, @index.passages, @index.plan, lesson, max_footnotes)
+          <= counts_of(next.gain)
+      }
   }
 
   (form, gain) = try most_useful_word(@index.passages, @index.plan, lesson, max_footnotes)

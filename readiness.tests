@@ -179,6 +179,17 @@ test "if no word helps yet, the one in the most passages is suggested" {
   expect course.next_word(1, 0)?.dictionary_form == "ὁ"
 }
 
+test "a full tie goes to the word that comes first, whatever was planned or named before it" {
+  var course = Course.new()
+  forms = List.filled_by(100, at => "λόγος{at * 37 % 100}")
+  for form in forms.sorted() { _ = course.teach(:word, form, 9) }
+  for half in forms.chunks(50) { _ = course.add(half.join(" ")) }
+  for form in forms {
+    expect course.next_word(1, 100)?.dictionary_form == form
+    _ = course.teach(:word, form, 1)
+  }
+}
+
 test "a word from a later lesson is suggested, but never one that's taught or in no passage" {
   var course = course_of(["λύω:aorist"])
   _ = course.teach(:word, "καί", 9)

@@ -46,6 +46,32 @@ pub spec fn is_new_in(form: ItemId, passage: Passage, plan: Plan, lesson: Lesson
   not plan.has_taught(form, lesson) and any word in passage.words { word.dictionary_form == form }
 }
 
+// How many footnotes would go, in all passages, if a dictionary form were taught.
+pub spec fn removed_by(form: ItemId, passages: [Passage], plan: Plan, lesson: Lesson) -> Int {
+  passages.sum(passage => {
+    passage.count_footnotes(plan, lesson) - footnotes_with(form, passage, plan, lesson)
+  })
+}
+
+// The three counts of a Gain, in the order that they're compared.
+pub spec fn usefulness(
+  form: ItemId,
+  passages: [Passage],
+  plan: Plan,
+  lesson: Lesson,
+  max_footnotes: Int,
+) -> (Int, Int, Int) {
+  (
+    opened_by(form, passages, plan, lesson, max_footnotes),
+    removed_by(form, passages, plan, lesson),
+    passages.count(passage => is_new_in(form, passage, plan, lesson)),
+  )
+}
+
+pub spec fn counts_of(gain: Gain) -> (Int, Int, Int) {
+  (gain.passages_opened, gain.footnotes_removed, gain.passages_with_word)
+}
+
 // Returns none if every dictionary form in the passages has been taught. Gains are compared by
 // their fields in order, and a tie goes to the word that comes first in the passages.
 pub fn most_useful_word(
@@ -67,6 +93,14 @@ pub fn most_useful_word(
     }
   }
 
+  // All three counts are right, and the other two break a tie.
+  claim if result is some((best, gain)) {
+    counts_of(gain) == usefulness(best, passages, plan, lesson, max_footnotes)
+      and every other: ItemId {
+        usefulness(other, passages, plan, lesson, max_footnotes) <= counts_of(gain)
+      }
+  }
+
   candidates = gains(passages, plan, lesson, max_footnotes).into_list()
   candidates.max_by(
     ((_, gain)) => (gain.passages_opened, gain.footnotes_removed, gain.passages_with_word)
@@ -80,7 +114,7 @@ fn gains(passages: [Passage], plan: Plan, lesson: Lesson, max_footnotes: u32) ->
   }
 
   claim every form: ItemId {
-    opened_in(result, form) == opened_by(form, passages, plan, lesson, max_footnotes)
+    counts_of(gain_in(result, form)) == usefulness(form, passages, plan, lesson, max_footnotes)
   }
 
   var totals = Map<ItemId, Gain>()
@@ -92,9 +126,7 @@ fn gains(passages: [Passage], plan: Plan, lesson: Lesson, max_footnotes: u32) ->
   totals
 }
 
-spec fn opened_in(totals: Map<ItemId, Gain>, form: ItemId) -> Int {
-  totals.get(form)?.passages_opened else 0
-}
+spec fn gain_in(totals: Map<ItemId, Gain>, form: ItemId) -> Gain { totals.get(form) else no_gain }
 
 // Adds the gains from one passage, which needs `excess` more footnotes than are allowed.
 fn add_gains(edit totals: Map<ItemId, Gain>, removable: Map<ItemId, Size>, excess: Int) {
@@ -103,8 +135,12 @@ fn add_gains(edit totals: Map<ItemId, Gain>, removable: Map<ItemId, Size>, exces
   }
 
   claim every form: ItemId {
-    opened_in(totals, form)
-      == opened_in(old totals, form) + Int(0 < excess <= (removable.get(form) else 0))
+    before = gain_in(old totals, form)
+    after = gain_in(totals, form)
+    removed = removable.get(form) else 0
+    after.passages_opened == before.passages_opened + Int(0 < excess <= removed)
+      and after.footnotes_removed == before.footnotes_removed + removed
+      and after.passages_with_word == before.passages_with_word + Int(removable.has(form))
   }
 
   for form, removed in removable {
