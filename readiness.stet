@@ -1,15 +1,21 @@
 // An index of Greek passages against a class's growing vocabulary and grammar. The caller keeps the
 // texts. It adds each passage's tags, says which lesson teaches what, and asks what can be read.
 
+part laws
+
 // A panic would end the caller's whole program.
 must only panic explicitly
 
-import ./core/advice { Gain, counts_of, is_new_in, most_useful_word, opened_by, usefulness }
+import ./core/advice {
+  Gain, counts_of, footnotes_with, is_new_in, knows_with, most_useful_word, opened_by, usefulness,
+}
 import ./core/catalog { BadName, Catalog, Item, Kind, problem_with, read_item }
 import ./core/index { Index, PassageNumber, is_first_lesson, is_no_later }
-import ./core/passage { Passage, Word, are_footnotes, has_tag }
+import ./core/passage { Passage, Word, are_footnotes, has_tag, knows }
 import ./core/plan { ItemId, Lesson, is_reached }
-import ./core/readings { Reading, are_easiest_first, are_suitable, suitable_passages }
+import ./core/readings {
+  Reading, are_easiest_first, are_suitable, count_suitable, suitable_passages,
+}
 import ./core/tagging {
   NamedWord, TaggedWord, has_problem, is_read_from, is_tagged_as, is_well_tagged, number_words,
   read_word,
@@ -80,6 +86,7 @@ export fn Course.new() -> Course {
 export fn Course.add_passage(edit self, words: [TaggedWord]) -> PassageNumber fails BadPassage {
   claim if fails { identical(self, old self) }
   claim every item: Item { @lesson_of(item) == (old self).lesson_of(item) }
+  claim (old @catalog.items).is_prefix_of(@catalog.items)
   claim if succeeds {
     result == (old @index.passages).size
       and @index.passages.size == result + 1
@@ -172,13 +179,15 @@ export fn Course.unteach(edit self, kind: Kind, name: [u8]) -> Size fails BadNam
   @index.count_passages_that_need(id)
 }
 
-// Says that one item went to a lesson, and that no other item or passage changed.
+// Says that one item went to a lesson, and that no other item or passage changed. A passage holds
+// ids, so each id has to keep its name too.
 spec fn is_move(before: Course, after: Course, item: Item, lesson: Lesson?) -> Bool {
   after.lesson_of(item) == lesson
     and (every other: Item {
       other == item or after.lesson_of(other) == before.lesson_of(other)
     })
     and identical(after.index.passages, before.index.passages)
+    and before.catalog.items.is_prefix_of(after.catalog.items)
 }
 
 // Returns the first lesson at which a passage can be read with no footnotes. Returns none if it has
@@ -261,6 +270,7 @@ fn Course.name_of(self, id: ItemId) -> Text {
 export fn Course.suitable_passages(self, lesson: Lesson, max_footnotes: u32) -> List<Reading> {
   claim are_suitable(result, @index.passages, @index.plan, lesson, max_footnotes)
   claim are_easiest_first(result)
+  claim result.size == count_suitable(@index.passages, @index.plan, lesson, max_footnotes)
 
   suitable_passages(@index.passages, @index.plan, lesson, max_footnotes)
 }

@@ -38,6 +38,15 @@ pub spec fn are_easiest_first(readings: [Reading]) -> Bool {
   }
 }
 
+pub spec fn count_suitable(
+  passages: [Passage],
+  plan: Plan,
+  lesson: Lesson,
+  max_footnotes: Int,
+) -> Int {
+  passages.count(passage => passage.count_footnotes(plan, lesson) <= max_footnotes)
+}
+
 // Returns the readings with the fewest footnotes first, and ties in the passages' own order.
 pub fn suitable_passages(
   passages: [Passage],
@@ -47,11 +56,13 @@ pub fn suitable_passages(
 ) -> List<Reading> {
   claim are_suitable(result, passages, plan, lesson, max_footnotes)
   claim are_easiest_first(result)
+  claim result.size == count_suitable(passages, plan, lesson, max_footnotes)
 
   var readings = List<Reading>()
   for number, passage in passages {
     invariant are_suitable(readings, passages[..number], plan, lesson, max_footnotes)
     invariant are_in_passage_order(readings)
+    invariant readings.size == count_suitable(passages[..number], plan, lesson, max_footnotes)
 
     footnote_count = passage.count_footnotes(plan, lesson)
     if footnote_count <= max_footnotes {

@@ -1,0 +1,60 @@
+// What a teacher can count on when she compares her course before and after a move. `teach` claims
+// `is_move`, so these hold of each call that it accepts.
+
+part of readiness
+
+// A teacher who takes the advice gets as many more suitable passages as she was told.
+pub proof fn a_suggestion_keeps_its_promise(
+  before: Course,
+  after: Course,
+  lesson: Lesson,
+  max_footnotes: u32,
+  next: Suggestion,
+) {
+  require before.next_word(lesson, max_footnotes) == next
+  require is_move(before, after, Item { kind: :word, name: next.dictionary_form }, lesson)
+
+  claim after.suitable_passages(lesson, max_footnotes).size
+    == before.suitable_passages(lesson, max_footnotes).size + next.gain.passages_opened
+
+  if before.catalog.find(Item { kind: :word, name: next.dictionary_form }) is some(form) {
+    prove every id in 0..before.catalog.items.size {
+      after.index.plan.lesson_of(id) == after.lesson_of(before.catalog.items[id])
+        and before.index.plan.lesson_of(id) == before.lesson_of(before.catalog.items[id])
+    }
+
+    prove every passage in before.index.passages {
+      every word in passage.words {
+        knows(after.index.plan, lesson, word) == knows_with(form, before.index.plan, lesson, word)
+      }
+    }
+
+    prove every passage in before.index.passages {
+      passage.count_footnotes(after.index.plan, lesson)
+        == footnotes_with(form, passage, before.index.plan, lesson)
+        <= passage.count_footnotes(before.index.plan, lesson)
+    }
+  }
+}
+
+// Moving an item earlier never gives a student a footnote that wasn't needed before, in any lesson.
+pub proof fn earlier_never_takes_a_word_away(
+  before: Course,
+  after: Course,
+  item: Item,
+  earlier: Lesson,
+  lesson: Lesson,
+) {
+  require is_move(before, after, item, earlier), is_no_later(earlier, before.lesson_of(item))
+
+  claim every passage in before.index.passages {
+    every word in passage.words {
+      if knows(before.index.plan, lesson, word) { knows(after.index.plan, lesson, word) }
+    }
+  }
+
+  prove every id in 0..before.catalog.items.size {
+    after.index.plan.lesson_of(id) == after.lesson_of(before.catalog.items[id])
+      and before.index.plan.lesson_of(id) == before.lesson_of(before.catalog.items[id])
+  }
+}
