@@ -1,18 +1,30 @@
 // Compares the library with a slow model that's written from the spec's words. The model keeps no
 // index, and finds the next word by trying each one.
 
-import ../readiness { Course }
+import ../readiness { BadPassage, Course }
+import ../core/catalog { Kind }
 import ../core/tagging { TaggedWord }
 
 // There are few of each, so that random steps often meet.
 type Form = logos | theos | kai | lego
-type Topic = dative | plural | aorist
-type ModelLesson = Int where 1 <= it <= 3
 
-data ModelWord { form: Form, topics: List<Topic> } where topics.size <= 3
-data ModelPassage { words: List<ModelWord> } where 1 <= words.size <= 5
+// There are enough for a participle. Two begin alike, and one has the name of a word.
+type Topic = dative | plural | aorist | passive | third_declension_i | third_declension_u | kai
 
-type Step = add(ModelPassage) | move_word(Form, ModelLesson?) | move_topic(Topic, ModelLesson?)
+// These are in order, and include the lowest and the highest that a caller can pass.
+const lessons: List<Int> = [Int.min_value(), -1, 1, 2, Int.max_value()]
+type LessonChoice = Int where 0 <= it < 5
+
+data ModelWord { form: Form, topics: List<Topic> } where topics.size <= 9
+data ModelPassage { words: List<ModelWord> } where 1 <= words.size <= 10
+
+type Step =
+  | add(ModelPassage)
+  | add_with_bad_tag(ModelPassage)
+  | move_word(Form, LessonChoice?)
+  | move_topic(Topic, LessonChoice?)
+  | move_all_topics(LessonChoice)  // Without this, few words with many topics would get known.
+
 type Steps = List<Step> where it.size <= 30
 
 data Model {
@@ -45,7 +57,7 @@ fn Model.footnotes(self, passage: ModelPassage, lesson: Int) -> List<Int> {
 }
 
 fn Model.first_lesson(self, passage: ModelPassage) -> Int? {
-  for lesson in 0..=4 {
+  for lesson in lessons {
     if @footnotes(passage, lesson).is_empty() { return lesson }
   }
 
@@ -55,7 +67,7 @@ fn Model.first_lesson(self, passage: ModelPassage) -> Int? {
 // Returns the number of each suitable passage, and how many footnotes it has.
 fn Model.suitable(self, lesson: Int, allowance: Int) -> List<(Int, Int)> {
   var found = List<(Int, Int)>()
-  for count in 0..=allowance {
+  for count in 0..=min(allowance, @passages.map(passage => passage.words.size).max() else 0) {
     for number, passage in @passages {
       if @footnotes(passage, lesson).size == count { found.push((number, count)) }
     }
@@ -91,38 +103,48 @@ fn Model.next_word(self, lesson: Int, allowance: Int) -> (Text, (Int, Int, Int))
   best
 }
 
+// Adds a passage's words, followed by `ending`.
+fn add(edit course: Course, passage: ModelPassage, ending: [TaggedWord]) -> Int {
+  topics = passage.words.map(word => word.topics.map(topic => topic.name.bytes))
+  var words = List<TaggedWord>()
+  for at, word in passage.words {
+    words.push(TaggedWord { dictionary_form: word.form.name, grammar: topics[at] })
+  }
+
+  words.extend(ending)
+  course.add_passage(words)
+}
+
+fn move(edit course: Course, kind: Kind, name: Str, to: Int?) -> Int {
+  if to is some(lesson) { course.teach(kind, name, lesson) } else { course.unteach(kind, name) }
+}
+
+fn move_topic(edit course: Course, edit model: Model, topic: Topic, to: Int?) {
+  expect move(edit course, :topic, topic.name, to)
+    == model.passages.count(passage => passage.words.any(word => word.topics.has(topic)))
+  model.topic_lessons[topic] = to
+}
+
 fn take_step(edit course: Course, edit model: Model, step: Step) {
   match step {
     :add(passage) => {
-      topics = passage.words.map(word => word.topics.map(topic => topic.name.bytes))
-      var words = List<TaggedWord>()
-      for at, word in passage.words {
-        words.push(TaggedWord { dictionary_form: word.form.name, grammar: topics[at] })
-      }
-
-      expect course.add_passage(words) == model.passages.size
+      expect add(edit course, passage, []) == model.passages.size
       model.passages.push(passage)
     }
-    :move_word(form, to) => {
-      count = if to is some(lesson) {
-        course.teach(:word, form.name, lesson)
-      } else {
-        course.unteach(:word, form.name)
-      }
-
-      expect count == model.passages_with(form)
+    :add_with_bad_tag(passage) => {
+      expect add(edit course, passage, [
+        TaggedWord { dictionary_form: " ", grammar: [] },
+      ]) fails BadPassage.bad_tag(_)
+    }
+    :move_word(form, choice) => {
+      to = choice.map(at => lessons[at])
+      expect move(edit course, :word, form.name, to) == model.passages_with(form)
       model.word_lessons[form] = to
     }
-    :move_topic(topic, to) => {
-      count = if to is some(lesson) {
-        course.teach(:topic, topic.name, lesson)
-      } else {
-        course.unteach(:topic, topic.name)
-      }
-
-      expect count
-        == model.passages.count(passage => passage.words.any(word => word.topics.has(topic)))
-      model.topic_lessons[topic] = to
+    :move_topic(topic, choice) =>
+      move_topic(edit course, edit model, topic, choice.map(at => lessons[at]))
+    :move_all_topics(choice) => {
+      for topic in Topic.all { move_topic(edit course, edit model, topic, lessons[choice]) }
     }
   }
 }
@@ -164,8 +186,10 @@ test "a course agrees with the model" (steps: Steps) {
     }
   }
 
-  for lesson in 0..=3 {
+  for lesson in lessons + [0] {
     for number in 0..model.passages.size { expect_same_footnotes(course, model, number, lesson) }
-    for allowance in [u32(0), 1, 2] { expect_same_advice(course, model, lesson, allowance) }
+    for allowance in [u32(0), 1, 2, 5, u32.max_value()] {
+      expect_same_advice(course, model, lesson, allowance)
+    }
   }
 }
