@@ -11,7 +11,10 @@ compile() {
 
 compile test
 dist/test
-if command -v valgrind >/dev/null; then valgrind -q --leak-check=full --error-exitcode=1 dist/test; fi
+if command -v valgrind >/dev/null; then
+  valgrind -q --leak-check=full --error-exitcode=1 dist/test
+  valgrind -q --tool=helgrind --error-exitcode=1 dist/test
+fi
 
 compile course
 dist/course > dist/course.out

@@ -1,4 +1,5 @@
 // Tests the library through its header, as a course program would call it.
+#include <pthread.h>
 #include "helpers.h"
 
 enum { NEVER = -1 };
@@ -119,6 +120,65 @@ static void bad_input_is_refused_without_stopping(readiness_Course *course) {
   EXPECT(first.kind == readiness_IntOrNoneOrNoSuchPassage_failed && first.failed.number == 1);
 }
 
+static void *read_everything(void *shared) {
+  const readiness_Course *course = shared;
+  for (int i = 0; i < 200; i++) {
+    EXPECT(first_lesson(course, 0) == 2);
+
+    readiness_FootnoteListOrNoSuchPassage notes = readiness_Course_footnotes(course, 0, 1);
+    EXPECT(notes.kind == readiness_FootnoteListOrNoSuchPassage_ok && notes.ok.size == 1);
+    EXPECT(is_text(notes.ok.data[0].dictionary_form, "καί"));
+    readiness_drop_FootnoteList(&notes.ok);
+
+    readiness_ReadingList readings = readiness_Course_suitable_passages(course, 1, 1);
+    EXPECT(readings.size == 1 && readings.data[0].footnote_count == 1);
+    readiness_drop_ReadingList(&readings);
+
+    readiness_SuggestionOrNone next = readiness_Course_next_word(course, 1, 0);
+    EXPECT(next.is_some && is_text(next.value.dictionary_form, "καί") && next.value.gain.passages_opened == 1);
+    readiness_drop_SuggestionOrNone(&next);
+  }
+  return NULL;
+}
+
+static void several_threads_read_at_once(readiness_Course *course) {
+  teach(course, readiness_Kind_topic, "nominative", 1);
+  teach(course, readiness_Kind_topic, "genitive", 1);
+  teach(course, readiness_Kind_word, "λόγος", 1);
+  teach(course, readiness_Kind_word, "καί", 2);
+
+  pthread_t threads[4];
+  for (size_t i = 0; i < COUNT(threads); i++) EXPECT(pthread_create(&threads[i], NULL, read_everything, course) == 0);
+  for (size_t i = 0; i < COUNT(threads); i++) EXPECT(pthread_join(threads[i], NULL) == 0);
+}
+
+// A call that stops loses all that's in its heap, so these two make courses of their own.
+static void try_survives_a_bad_kind(void) {
+  readiness_Heap heap = {0};
+  readiness_Course course;
+  EXPECT(readiness_TRY(&heap, readiness_Course_new(&course)) == readiness_RETURNED);
+  EXPECT(readiness_TRY(&heap, teach(&course, 2, "καί", 1)) == readiness_PANICKED);
+  readiness_free_heap(&heap);
+}
+
+static readiness_TryStatus try_to_add(readiness_Heap *heap, readiness_Course *course, const readiness_TaggedWord *word) {
+  return readiness_TRY(heap, add(course, word, 1));
+}
+
+static void try_survives_running_out_of_memory(void) {
+  readiness_Heap heap = {.limit = 1 << 20};
+  readiness_Course course;
+  EXPECT(readiness_TRY(&heap, readiness_Course_new(&course)) == readiness_RETURNED);
+
+  readiness_TaggedWord word = {.dictionary_form = bytes("καί")};
+  int count = 0;
+  readiness_TryStatus status;
+  while ((status = try_to_add(&heap, &course, &word)) == readiness_RETURNED) EXPECT(++count < 1 << 20);
+  EXPECT(count > 0 && status == readiness_OUT_OF_MEMORY);
+  EXPECT(try_to_add(&heap, &course, &word) == readiness_HEAP_LOST);
+  readiness_free_heap(&heap);
+}
+
 int main(void) {
   void (*tests[])(readiness_Course *) = {
     first_lesson_follows_the_plan,
@@ -127,6 +187,7 @@ int main(void) {
     words_are_suggested_until_all_are_taught,
     names_are_copied,
     bad_input_is_refused_without_stopping,
+    several_threads_read_at_once,
   };
 
   for (size_t i = 0; i < COUNT(tests); i++) {
@@ -136,5 +197,7 @@ int main(void) {
     readiness_drop_Course(&course);
   }
 
-  printf("%zu C tests passed\n", COUNT(tests));
+  try_survives_a_bad_kind();
+  try_survives_running_out_of_memory();
+  puts("The C tests passed");
 }
