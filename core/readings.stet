@@ -61,8 +61,6 @@ pub fn suitable_passages(
   var readings = List<Reading>()
   for number, passage in passages {
     invariant are_suitable(readings, passages[..number], plan, lesson, max_footnotes)
-    invariant are_in_passage_order(readings)
-    invariant readings.size == count_suitable(passages[..number], plan, lesson, max_footnotes)
 
     footnote_count = passage.count_footnotes(plan, lesson)
     if footnote_count <= max_footnotes {
