@@ -23,10 +23,12 @@
 ## Other rules
 - Names are UTF-8. They're compared in Unicode NFC, without the white space around them. Accents,
   breathings and capitals matter, so τίς isn't τις. Homographs need names of their own.
+- A letter's other shapes and raised numbers are kept too, so ϐ isn't β and δέω² isn't δέω2.
 - A word and a topic with the same name are different things.
 - Any 64-bit whole number is a lesson, and what a lesson teaches counts as known in that lesson.
 - A passage with no words is refused. A word may have no grammar, and its topics' order and repeats
   don't matter.
+- If several words of a passage have a bad tag, the refusal points to the first of them.
 - A word or a topic is in at most one lesson, so teaching it again moves it.
 - A word that's planned for a later lesson can be suggested. So can one that opens no passage yet, if
   no other does.

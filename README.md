@@ -66,31 +66,50 @@ the most passages, and then to the one that comes first in them.
 
 A name that's blank or isn't UTF-8, an empty passage and an unknown passage number come back as
 failures. Running out of memory, or passing a `kind` that isn't one of the two, ends the process
-unless the call is inside `readiness_TRY`. Several threads may read a course at once, but a call that
-changes it needs it alone. Texts in results have no zero byte at the end.
+unless the call is inside `readiness_TRY`, and then the course has to be built again. Several threads
+may read a course at once, but a call that changes it needs it alone. Texts in results have no zero
+byte at the end.
 
 With 138,000 made-up words in 8,000 passages, which is about the size of the New Testament, loading
 took 0.2 s and 25 MB. Moving the commonest topic took 1 ms, and the slowest question took 7 ms.
 
 ## What's proved
+These hold for passages, names and lessons of any size.
+- A passage keeps all of the caller's words, each with exactly the dictionary form and topics that it
+  was given. No later call changes them.
+- A name is all of the caller's text, without the white space around it, in NFC.
 - A word counts as known exactly when its dictionary form and all its grammar have been taught.
 - A passage's footnotes point to exactly its unknown words, once each, where each first occurs.
+- A footnote names its word's dictionary form, says truly whether that's new, and lists exactly the
+  word's untaught topics, once each and in order. It always has something new in it.
 - After any change, each passage is readable from its first lesson on, and at no lesson before it.
-- Moving a topic or a word earlier never makes any passage become readable later.
-- A passage is listed as suitable exactly when it needs no more footnotes than are allowed, and its
-  count of footnotes is right.
-- The suggested word is untaught and opens as many passages as it says, and no word opens more.
-  There's a suggestion as long as any passage has an untaught dictionary form.
-- Teaching one thing moves nothing else, and a refused call changes nothing.
-- This project's own code never reads outside a list. The next word's three counts aren't proved to
-  fit, and are checked for overflow at run time.
+- Moving a topic or a word earlier never makes any passage become readable later, or any known word
+  unknown.
+- A passage is listed as suitable exactly when it needs no more footnotes than are allowed. It's
+  listed once, with the right count. The fewest footnotes come first, and then the lowest numbers.
+- The suggested word is an untaught dictionary form from a passage, and its three counts are right.
+  No word opens more passages, or ties on that and has better counts. There's a suggestion as long as
+  any passage has an untaught dictionary form.
+- Putting the suggested word in that lesson makes as many more passages suitable as was promised.
+- Teaching or unteaching one thing moves nothing else, and returns how many passages have it.
+- A call is refused only for a name that's blank or isn't UTF-8, an empty passage or an unknown
+  passage number, and always for those. It then changes nothing, and gives a true reason.
+- This project's own code never reads outside a list.
+
+The proofs are about calls that return, so they don't cover running out of memory. They rely on
+Stet's own libraries for sorting, and for what UTF-8, white space and NFC are. They stop at the C
+interface, and assume that the C program passes true sizes and follows the rule on threads above.
+
+## What's checked at run time
+- That the next word's three counts don't overflow, which would take more words than fit in memory.
+- That a `kind` from C is one of the two.
 
 ## What's only tested
-- Reading the caller's names and tags: which are refused, and which spellings are the same.
-- The names and reasons in a footnote.
-- The order of suitable passages, and that none is listed twice.
-- How ties for the next word are broken, its other two counts, and the count that `teach` and
-  `unteach` return.
-- The C interface, by the programs in hosts/c, which test/hosts.sh runs.
+- The last tie-break for the next word, which is by where it first comes in the passages.
+- That a name from a footnote or a suggestion means the same thing when it's passed back to `teach`.
+- Which Greek spellings NFC makes the same, and which it keeps apart.
+- The C interface, by the programs in hosts/c, which test/hosts.sh runs. They include four threads
+  that read at once, and a bad `kind` and a lack of memory inside `readiness_TRY`. If valgrind is
+  installed, it looks for leaks and races in hosts/c/test.c.
 
 tests/model.tests also compares every call with a slow model, on random courses.
