@@ -94,11 +94,12 @@ These hold for passages, names and lessons of any size.
 - Teaching or unteaching one thing moves nothing else, and returns how many passages have it.
 - A call is refused only for a name that's blank or isn't UTF-8, an empty passage or an unknown
   passage number, and always for those. It then changes nothing, and gives a true reason.
-- This project's own code never reads outside a list.
+- No passage, name, lesson or number makes a call panic, which would end the C program. That includes
+  reading outside a list. The exceptions are the two run-time checks below.
 
-The proofs are about calls that return, so they don't cover running out of memory. They rely on
-Stet's own libraries for sorting, and for what UTF-8, white space and NFC are. They stop at the C
-interface, and assume that the C program passes true sizes and follows the rule on threads above.
+The proofs don't cover running out of memory. They rely on Stet's own libraries for sorting, and for
+what UTF-8, white space and NFC are. They stop at the C interface, and assume that the C program
+passes true sizes and follows the rules above.
 
 ## What's checked at run time
 - That the next word's three counts don't overflow, which would take more words than fit in memory.

@@ -76,6 +76,7 @@ spec fn Course.passages_with(self, item: Item) -> Int {
 
 // Makes a course with no passages, in which nothing is taught.
 export fn Course.new() -> Course {
+  claim never panics
   claim result.index.passages.is_empty() and every item: Item { result.lesson_of(item) is none }
 
   Course { catalog: Catalog.new(), index: Index.new() }
@@ -84,6 +85,7 @@ export fn Course.new() -> Course {
 // Adds a passage, given its words in reading order, and returns its number. Passages are numbered
 // from 0 in the order that they're accepted. Nothing of the caller's memory is kept.
 export fn Course.add_passage(edit self, words: [TaggedWord]) -> PassageNumber fails BadPassage {
+  claim never panics
   claim if fails { identical(self, old self) }
   claim every item: Item { @lesson_of(item) == (old self).lesson_of(item) }
   claim (old @catalog.items).is_prefix_of(@catalog.items)
@@ -145,6 +147,7 @@ fn read_passage(words: [TaggedWord]) -> List<NamedWord> fails BadPassage {
 // Puts a dictionary form or a grammar topic in a lesson, or moves it there from the lesson that it
 // was in. Returns how many passages have it so far, so 0 may mean that the name is misspelled.
 export fn Course.teach(edit self, kind: Kind, name: [u8], lesson: Lesson) -> Size fails BadName {
+  claim never panics
   claim succeeds == (problem_with(name) is none)
   claim if fails problem { problem_with(name) == problem }
   claim if fails { identical(self, old self) }
@@ -168,6 +171,7 @@ export fn Course.teach(edit self, kind: Kind, name: [u8], lesson: Lesson) -> Siz
 // Takes a dictionary form or a grammar topic out of its lesson, if it's in one. Returns how many
 // passages have it.
 export fn Course.unteach(edit self, kind: Kind, name: [u8]) -> Size fails BadName {
+  claim never panics
   claim succeeds == (problem_with(name) is none)
   claim if fails problem { problem_with(name) == problem }
   claim if fails { identical(self, old self) }
@@ -193,6 +197,7 @@ spec fn is_move(before: Course, after: Course, item: Item, lesson: Lesson?) -> B
 // Returns the first lesson at which a passage can be read with no footnotes. Returns none if it has
 // a dictionary form or a topic that's in no lesson.
 export fn Course.first_lesson(self, passage: Int) -> Lesson? fails NoSuchPassage {
+  claim never panics
   claim succeeds == (0 <= passage < @index.passages.size)
   claim if fails refusal { refusal.number == passage }
   claim if succeeds {
@@ -206,6 +211,7 @@ export fn Course.first_lesson(self, passage: Int) -> Lesson? fails NoSuchPassage
 // order. Words are the same if they have the same dictionary form and the same grammar.
 export fn Course.footnotes(self, passage: Int, lesson: Lesson) -> List<Footnote>
     fails NoSuchPassage {
+  claim never panics
   claim succeeds == (0 <= passage < @index.passages.size)
   claim if fails refusal { refusal.number == passage }
   claim if succeeds {
@@ -268,6 +274,7 @@ fn Course.name_of(self, id: ItemId) -> Text {
 // Returns the passages that need at most `max_footnotes` footnotes at a lesson. Those with the
 // fewest come first, and ties are in the order that the passages were added.
 export fn Course.suitable_passages(self, lesson: Lesson, max_footnotes: u32) -> List<Reading> {
+  claim never panics
   claim are_suitable(result, @index.passages, @index.plan, lesson, max_footnotes)
   claim are_easiest_first(result)
   claim result.size == count_suitable(@index.passages, @index.plan, lesson, max_footnotes)
@@ -279,6 +286,9 @@ export fn Course.suitable_passages(self, lesson: Lesson, max_footnotes: u32) -> 
 // to a lesson. A tie goes to the one that removes the most footnotes, then to the one that's in the
 // most passages, and then to the one that comes first in them. Returns none if all are taught.
 export fn Course.next_word(self, lesson: Lesson, max_footnotes: u32) -> Suggestion? {
+  // Its counts are checked for overflow, which would take more words than fit in memory.
+  claim never panics except [advice.add_gains]
+
   claim if result is some(next) {
     (any form, item in @catalog.items {
       item.name == next.dictionary_form
