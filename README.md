@@ -58,17 +58,27 @@ Each begins with `readiness_Course_`, and out/readiness.h has the details.
 | `unteach(kind, name)` | Takes it out of its lesson | |
 | `first_lesson(passage)` | The first lesson at which a passage needs no footnotes, if there is one | |
 | `suitable_passages(lesson, max_footnotes)` | The passages that need at most that many footnotes, with the fewest first | `readiness_drop_ReadingList` |
-| `footnotes(passage, lesson)` | Where each unknown word first occurs, and what's new in it | `readiness_drop_FootnoteList` |
+| `footnotes(passage, lesson)` | Where each unknown word first occurs, and what's new in it | `readiness_drop_FootnoteList`, on its `ok` if it succeeded |
 | `next_word(lesson, max_footnotes)` | The untaught word that would make the most passages suitable | `readiness_drop_SuggestionOrNone` |
 
 A tie for the next word goes to the one that removes the most footnotes, then to the one that's in
 the most passages, and then to the one that comes first in them.
 
 A name that's blank or isn't UTF-8, an empty passage and an unknown passage number come back as
-failures. Running out of memory, or passing a `kind` that isn't one of the two, ends the process
-unless the call is inside `readiness_TRY`, and then the course has to be built again. Several threads
-may read a course at once, but a call that changes it needs it alone. Texts in results have no zero
-byte at the end.
+failures. Several threads may read a course at once, but a call that changes it needs it alone. Texts
+in results have no zero byte at the end.
+
+Running out of memory, or passing a `kind` that isn't one of the two, ends the process. To carry on
+instead, write `readiness_TRY(NULL, call)`, which gives `readiness_RETURNED` unless the call stopped.
+A call that stops leaks the memory that it held.
+- If it was `add_passage`, `teach` or `unteach`, the course is lost. Don't use it or free it, and
+  build a new one.
+- After any other call, the course is still good.
+
+To avoid that leak, pass a `readiness_Heap` in place of `NULL`, but read its rules in
+out/readiness_rt.h first. Every call that makes, changes or frees the course then needs that same
+heap, and so does freeing a result that was made with it. Mixing them corrupts memory. A heap serves
+one call at a time, and a stop loses everything in it.
 
 With 138,000 made-up words in 8,000 passages, which is about the size of the New Testament, loading
 took 0.2 s and 25 MB. Moving the commonest topic took 1 ms, and the slowest question took 7 ms.
@@ -110,7 +120,7 @@ passes true sizes and follows the rules above.
 - That a name from a footnote or a suggestion means the same thing when it's passed back to `teach`.
 - Which Greek spellings NFC makes the same, and which it keeps apart.
 - The C interface, by the programs in hosts/c, which test/hosts.sh runs. They include four threads
-  that read at once, and a bad `kind` and a lack of memory inside `readiness_TRY`. If valgrind is
-  installed, it looks for leaks and races in hosts/c/test.c.
+  that read at once, and inside `readiness_TRY`, a bad `kind` and a lack of memory at each allocation
+  of each call on a small course. If valgrind is installed, it looks for leaks and races.
 
 tests/model.tests also compares every call with a slow model, on random courses.

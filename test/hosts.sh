@@ -11,8 +11,11 @@ compile() {
 
 compile test
 dist/test
+compile out_of_memory
+dist/out_of_memory
 if command -v valgrind >/dev/null; then
   valgrind -q --leak-check=full --error-exitcode=1 dist/test
+  valgrind -q --leak-check=full --error-exitcode=1 dist/out_of_memory
   valgrind -q --tool=helgrind --error-exitcode=1 dist/test
 fi
 

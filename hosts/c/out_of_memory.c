@@ -1,0 +1,132 @@
+// Makes each call run out of memory at each of its allocations in turn, and carries on as README.md
+// says to.
+#include "helpers.h"
+
+// A call that stops leaks what it held, so the blocks are listed here and freed after each try.
+static void *blocks[1000];
+static int allocations_left = -1;  // -1 means no limit.
+
+static void **slot_of(void *block) {
+  size_t i = 0;
+  while (blocks[i] != block) EXPECT(++i < COUNT(blocks));
+  return &blocks[i];
+}
+
+static void *resize(void *block, size_t size) {
+  if (allocations_left == 0) return NULL;
+  if (allocations_left > 0) allocations_left--;
+  void **slot = slot_of(block);
+  EXPECT(*slot = realloc(block, size));
+  return *slot;
+}
+
+static void *allocate(size_t size) { return resize(NULL, size); }
+
+static void *allocate_zeros(size_t size) {
+  void *block = allocate(size);
+  return block ? memset(block, 0, size) : NULL;
+}
+
+static void release(void *block) {
+  *slot_of(block) = NULL;
+  free(block);
+}
+
+// Frees the blocks that are left, and returns how many there were.
+static int release_leaks(void) {
+  int count = 0;
+  for (size_t i = 0; i < COUNT(blocks); i++) {
+    if (blocks[i]) { release(blocks[i]); count++; }
+  }
+  return count;
+}
+
+// Adds καὶ λόγου.
+static void add_passage(readiness_Course *course) {
+  readiness_Bytes genitive = bytes("genitive");
+  readiness_TaggedWord words[] = {
+    {.dictionary_form = bytes("καί")},
+    {.dictionary_form = bytes("λόγος"), .grammar = {&genitive, 1}},
+  };
+
+  readiness_TaggedWordSlice passage = {words, COUNT(words)};
+  EXPECT(readiness_Course_add_passage(course, passage).kind == readiness_IntOrBadPassage_ok);
+}
+
+static void teach(readiness_Course *course) {
+  EXPECT(readiness_Course_teach(course, readiness_Kind_word, bytes("θεός"), 1).kind == readiness_IntOrBadName_ok);
+}
+
+static void unteach(readiness_Course *course) {
+  EXPECT(readiness_Course_unteach(course, readiness_Kind_word, bytes("καί")).kind == readiness_IntOrBadName_ok);
+}
+
+static void footnotes(readiness_Course *course) {
+  readiness_FootnoteListOrNoSuchPassage notes = readiness_Course_footnotes(course, 0, 1);
+  EXPECT(notes.kind == readiness_FootnoteListOrNoSuchPassage_ok && notes.ok.size == 2);
+  EXPECT(notes.ok.data[0].new_grammar.size == 0 && notes.ok.data[1].new_grammar.size == 1);
+  readiness_drop_FootnoteList(&notes.ok);
+}
+
+static void suitable_passages(readiness_Course *course) {
+  readiness_ReadingList readings = readiness_Course_suitable_passages(course, 1, 2);
+  EXPECT(readings.size == 1 && readings.data[0].footnote_count == 2);
+  readiness_drop_ReadingList(&readings);
+}
+
+static void next_word(readiness_Course *course) {
+  readiness_SuggestionOrNone next = readiness_Course_next_word(course, 1, 1);
+  EXPECT(next.is_some && next.value.gain.passages_opened == 1);
+  readiness_drop_SuggestionOrNone(&next);
+}
+
+typedef struct { void (*run)(readiness_Course *); bool changes_the_course; } Call;
+
+// Returns whether the call got by with that many allocations. Only the call itself is inside
+// readiness_TRY, and the course is built and freed outside it.
+static bool try_with(Call call, int allocations) {
+  readiness_Course course;
+  readiness_Course_new(&course);
+  add_passage(&course);
+
+  allocations_left = allocations;
+  readiness_TryStatus status = readiness_TRY(NULL, call.run(&course));
+  allocations_left = -1;
+
+  if (status == readiness_RETURNED) {
+    readiness_drop_Course(&course);
+    EXPECT(release_leaks() == 0);
+    return true;
+  }
+
+  EXPECT(status == readiness_OUT_OF_MEMORY);
+  if (!call.changes_the_course) {
+    footnotes(&course);
+    suitable_passages(&course);
+    next_word(&course);
+    readiness_drop_Course(&course);
+  }
+
+  release_leaks();
+  return false;
+}
+
+int main(void) {
+  static const readiness_Allocator allocator = {
+    .allocate = allocate, .allocate_zeros = allocate_zeros, .resize = resize, .release = release,
+  };
+  readiness_use_allocator(&allocator);
+
+  Call calls[] = {
+    {add_passage, true}, {teach, true},              {unteach, true},
+    {footnotes, false},  {suitable_passages, false}, {next_word, false},
+  };
+
+  for (size_t i = 0; i < COUNT(calls); i++) {
+    int allocations = 0;
+    while (!try_with(calls[i], allocations)) EXPECT(++allocations < 1000);
+    EXPECT(allocations > 0);
+  }
+
+  puts("The out-of-memory tests passed");
+}
