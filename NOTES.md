@@ -3,11 +3,22 @@
 ## Open questions about the spec
 - **What is "a word" in "once each"?** Here it's a dictionary form together with its set of grammar
   topics. So λόγος as a nominative and as a genitive are two words, since a class may know one and
-  not the other, while the same nominative twice gets one footnote.
+  not the other, while the same nominative twice gets one footnote. This has two effects:
+  - If the cases are taught and ὁ isn't, then ὁ, τοῦ and τῷ get three footnotes that each say "new
+    word ὁ", and use up three of those allowed. The alternative is one for each dictionary form, which
+    would make more passages suitable.
+  - οὐ and οὐκ have the same tags, so only the first gets a footnote. To tell them apart, the library
+    would have to be given each word's spelling.
 - **Which passages are "suitable"?** Here it's those that need no more footnotes at a lesson than the
   teacher allows. A passage is *readable* only when it needs none.
 - **Which word is "most useful"?** Here it's the dictionary form that would make the most passages
-  suitable, if it alone were added to the lesson. Grammar topics are never suggested.
+  suitable, if it alone were added to the lesson. Grammar topics are never suggested. If no word
+  opens a passage, the suggestion may be one whose grammar hasn't been taught.
+- **Should names that only look alike be the same?** Here they aren't. λόγος is another word if it has
+  a byte order mark before it, as a file's first word may, or a zero byte, a zero-width space, a soft
+  hyphen, a Latin o or a lunate ϲ in it. Its passage then stays unreadable after λόγος is taught, and
+  if other passages have the plain λόγος, `teach` doesn't return 0 to warn of that. The alternative is
+  to refuse or remove invisible characters, and to merge a letter's shapes.
 
 ## Rules that always hold
 1. A word counts as known only when its dictionary form and all its grammar have been taught, and
@@ -19,6 +30,7 @@
 5. The suitable passages are exactly those that need no more footnotes than the teacher allows.
 6. No other word would open up more passages than the one that's suggested.
 7. A call that's refused changes nothing, and says why.
+8. No passage, name, lesson or number ends the caller's program, as long as there's memory for it.
 
 ## Other rules
 - Names are UTF-8. They're compared in Unicode NFC, without the white space around them. Accents,
@@ -26,6 +38,7 @@
 - A letter's other shapes and raised numbers are kept too, so ϐ isn't β and δέω² isn't δέω2.
 - A word and a topic with the same name are different things.
 - Any 64-bit whole number is a lesson, and what a lesson teaches counts as known in that lesson.
+- `max_footnotes` has no sign, so C turns -1 into a limit that every passage meets.
 - A passage with no words is refused. A word may have no grammar, and its topics' order and repeats
   don't matter.
 - If several words of a passage have a bad tag, the refusal points to the first of them.
