@@ -198,3 +198,45 @@ test "a word from a later lesson is suggested, but never one that's taught or in
   expect course.next_word(5, 0) is none
   expect Course.new().next_word(1, 0) is none
 }
+
+test "a word that's taught with a byte order mark is known" {
+  var course = course_of(["καί"])
+  expect course.teach(:word, "\u{feff}καί", 1) == 1
+  expect course.first_lesson(0) == 1
+  expect course.footnotes(0, 1).is_empty()
+  expect course.next_word(1, 0) is none
+}
+
+test "every call ignores invisible characters, in words and in topics" {
+  var course = course_of(["λό\u{ad}γος:nominative λόγος:nominative"])
+  expect course.footnotes(0, 1).map(note => (note.position, note.dictionary_form)) == [(0, "λόγος")]
+  expect course.next_word(1, 0)?.dictionary_form == "λόγος"
+  expect course.teach(:word, "λόγος", 2) == 1
+  expect course.teach(:topic, "nominative\u{200e}", 3) == 1
+  expect course.first_lesson(0) == 3
+  expect course.unteach(:word, "\u{2066}λόγος\u{2069}") == 1
+  expect course.first_lesson(0) is none
+}
+
+test "an invisible character can be outside the white space, or between a letter and its accent" {
+  var course = course_of(["λόγος"])
+  expect course.teach(:word, "\u{feff} λο\u{200b}\u{301}γος \u{200f}", 4) == 1
+  expect course.first_lesson(0) == 4
+}
+
+test "a name with only invisible characters and white space is blank" {
+  var course = Course.new()
+  expect course.teach(:word, each("\u{feff}", "\u{200b} \u{ad}"), 1) fails :blank
+  expect course.add("καί λόγος:\u{2060}") fails :bad_tag(BadTag { position: 1, problem: :blank })
+  expect course.add("καί") == 0
+}
+
+test "a zero-width space isn't a space, and a lunate sigma isn't a final one" {
+  var course = Course.new()
+  for name in ["λόγος", "λόγο\u{3f2}", "οὐ μή", "οὐ\u{200b}μή"] {
+    _ = course.add_passage([TaggedWord { dictionary_form: name, grammar: [] }])
+  }
+
+  expect course.teach(:word, "λόγος", 1) == 1 and course.teach(:word, "οὐμή", 1) == 1
+  expect course.suitable_passages(1, 0).map(reading => reading.passage) == [0, 3]
+}
