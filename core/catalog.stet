@@ -2,6 +2,7 @@
 
 import unicode
 import ./plan { ItemId }
+import ./visible { is_ignored, visible_bytes, visible_chars }
 
 // A word and a topic are different items, even if they have the same name.
 pub type Kind = word | topic
@@ -9,21 +10,48 @@ pub type Kind = word | topic
 // Something that can be taught.
 pub data Item { kind: Kind, name: Text }
 
-// A name is refused if it isn't UTF-8, or has nothing but white space.
+// A name is refused if it isn't UTF-8, or has nothing but white space and invisible characters.
 pub type BadName = not_utf8 | blank
+
+// Returns a name without its invisible characters, or none if it isn't UTF-8.
+spec fn visible_text(name: [u8]) -> Str? {
+  if is_utf8(name) { visible_bytes(name).utf8() } else { none }
+}
 
 // Returns why a name has to be refused, or none if it has to be accepted.
 pub spec fn problem_with(name: [u8]) -> BadName? {
-  text = name.utf8() else return :not_utf8
+  text = visible_text(name) else return :not_utf8
   if unicode.trim(text).is_empty() { :blank } else { none }
 }
 
-// Says whether the caller's bytes mean this item: all of them, apart from the white space around
-// them, in NFC.
+// Says whether the caller's bytes mean this item: all of their visible characters, apart from the
+// white space around those, in NFC.
 pub spec fn means(kind: Kind, name: [u8], item: Item) -> Bool {
   item.kind == kind
-    and name.utf8() is some(text)
+    and visible_text(name) is some(text)
     and item.name == unicode.nfc_spec(unicode.trim(text))
+}
+
+// Two names that differ only in invisible characters get the same refusal, or mean the same item.
+pub proof fn invisibles_change_nothing(kind: Kind, a: Str, b: Str, item: Item) {
+  require visible_chars(a) == visible_chars(b)
+
+  claim problem_with(a) == problem_with(b)
+  claim means(kind, a, item) == means(kind, b, item)
+
+  utf8_back(visible_bytes(a), visible_bytes(b))
+}
+
+// A name that has none of them loses nothing but the white space around it.
+pub proof fn other_characters_are_kept(kind: Kind, name: Str, item: Item) {
+  require every code in utf8_chars(name) { not is_ignored(code) }
+
+  claim problem_with(name) == if unicode.trim(name).is_empty() { :blank } else { none }
+  claim means(kind, name, item)
+    == (item.kind == kind and item.name == unicode.nfc_spec(unicode.trim(name)))
+
+  filter_all(utf8_chars(name), code => not is_ignored(code))
+  utf8_back(visible_bytes(name), name)
 }
 
 // Greek has several encodings that look the same, such as ό with a tonos, with an oxia or with a

@@ -1,3 +1,5 @@
+import ../tests/marks { Marks, invisibles, with_marks }
+
 fn word(name: Str) -> Item { read_item(:word, name) }
 
 test "the encodings of one accent make the same name" {
@@ -31,6 +33,25 @@ test "a name that the library gives out means the same item" (kind: Kind, typed:
   expect read_item(kind, item.name) == item
 }
 
+test "invisible characters change no name" (kind: Kind, typed: List<Piece>, marks: Marks) {
+  plain = typed.map(piece => piece.text).join("")
+  item = read_item(kind, plain) catch :blank {
+    expect read_item(kind, with_marks(plain, marks)) fails :blank
+    return
+  }
+
+  expect read_item(kind, with_marks(plain, marks)) == item
+}
+
+test "just the listed characters are ignored, and NFC never makes one of them" {
+  for code in 0..=0x10ffff {
+    c = Char.of(u32(code)) else continue
+    name = word("α{c}β").name
+    expect name == if invisibles.has(c) { "αβ" } else { unicode.nfc("α{c}β") }
+    expect not name.char_list().any(kept => invisibles.has(kept))
+  }
+}
+
 // NFC changes some of these alone, and others by what they're next to.
 table Piece | text: Str {
   alpha     | "α"
@@ -48,12 +69,16 @@ expect word("τίς") != word("τις")
 expect word("Στέφανος") != word("στέφανος")
 expect word(" λόγος\r\n") == word("λόγος")
 expect word("\u{a0}λόγος\u{2003}") == word("λόγος")
+expect word("λόγος") != word("λόγoς")  // The second has a Latin o.
 expect word("ὁ ὤν") != word("ὁὤν")
 expect word("") fails :blank
 expect word(" \u{a0}\t") fails :blank
 
 // This is λόγος in ISO 8859-7.
 expect read_item(:word, [0xeb, 0xfc, 0xe3, 0xef, 0xf2]) fails :not_utf8
+
+// This is λ with a soft hyphen between its two bytes. Removing that mustn't mend it.
+expect read_item(:word, [0xce, 0xc2, 0xad, 0xbb]) fails :not_utf8
 
 test "an item keeps its id, and shares it with no other" {
   var catalog = Catalog.new()

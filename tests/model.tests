@@ -1,9 +1,11 @@
 // Compares the library with a slow model that's written from the spec's words. The model keeps no
-// index, and finds the next word by trying each one.
+// index, and finds the next word by trying each one. Only the library sees the invisible characters
+// in a step's names, so they mustn't change any answer.
 
 import ../readiness { BadPassage, Course }
 import ../core/catalog { Kind }
 import ../core/tagging { TaggedWord }
+import ./marks { Marks, with_marks }
 
 // There are few of each, so that random steps often meet.
 type Form = logos | theos | kai | lego
@@ -25,7 +27,7 @@ type Step =
   | move_topic(Topic, LessonChoice?)
   | move_all_topics(LessonChoice)  // Without this, few words with many topics would get known.
 
-type Steps = List<Step> where it.size <= 30
+type Steps = List<(Step, Marks)> where it.size <= 30
 
 data Model {
   passages: List<ModelPassage> = [],
@@ -104,11 +106,13 @@ fn Model.next_word(self, lesson: Int, allowance: Int) -> (Text, (Int, Int, Int))
 }
 
 // Adds a passage's words, followed by `ending`.
-fn add(edit course: Course, passage: ModelPassage, ending: [TaggedWord]) -> Int {
-  topics = passage.words.map(word => word.topics.map(topic => topic.name.bytes))
+fn add(edit course: Course, passage: ModelPassage, marks: Marks, ending: [TaggedWord]) -> Int {
+  forms = passage.words.map(word => with_marks(word.form.name, marks))
+  names = passage.words.map(word => word.topics.map(topic => with_marks(topic.name, marks)))
+  topics = names.map(grammar => grammar.map(name => name.bytes))
   var words = List<TaggedWord>()
-  for at, word in passage.words {
-    words.push(TaggedWord { dictionary_form: word.form.name, grammar: topics[at] })
+  for at, form in forms {
+    words.push(TaggedWord { dictionary_form: form, grammar: topics[at] })
   }
 
   words.extend(ending)
@@ -119,32 +123,34 @@ fn move(edit course: Course, kind: Kind, name: Str, to: Int?) -> Int {
   if to is some(lesson) { course.teach(kind, name, lesson) } else { course.unteach(kind, name) }
 }
 
-fn move_topic(edit course: Course, edit model: Model, topic: Topic, to: Int?) {
-  expect move(edit course, :topic, topic.name, to)
+fn move_topic(edit course: Course, edit model: Model, topic: Topic, marks: Marks, to: Int?) {
+  expect move(edit course, :topic, with_marks(topic.name, marks), to)
     == model.passages.count(passage => passage.words.any(word => word.topics.has(topic)))
   model.topic_lessons[topic] = to
 }
 
-fn take_step(edit course: Course, edit model: Model, step: Step) {
+fn take_step(edit course: Course, edit model: Model, step: Step, marks: Marks) {
   match step {
     :add(passage) => {
-      expect add(edit course, passage, []) == model.passages.size
+      expect add(edit course, passage, marks, []) == model.passages.size
       model.passages.push(passage)
     }
     :add_with_bad_tag(passage) => {
-      expect add(edit course, passage, [
-        TaggedWord { dictionary_form: " ", grammar: [] },
+      expect add(edit course, passage, marks, [
+        TaggedWord { dictionary_form: with_marks(" ", marks), grammar: [] },
       ]) fails BadPassage.bad_tag(_)
     }
     :move_word(form, choice) => {
       to = choice.map(at => lessons[at])
-      expect move(edit course, :word, form.name, to) == model.passages_with(form)
+      expect move(edit course, :word, with_marks(form.name, marks), to) == model.passages_with(form)
       model.word_lessons[form] = to
     }
     :move_topic(topic, choice) =>
-      move_topic(edit course, edit model, topic, choice.map(at => lessons[at]))
+      move_topic(edit course, edit model, topic, marks, choice.map(at => lessons[at]))
     :move_all_topics(choice) => {
-      for topic in Topic.all { move_topic(edit course, edit model, topic, lessons[choice]) }
+      for topic in Topic.all {
+        move_topic(edit course, edit model, topic, marks, lessons[choice])
+      }
     }
   }
 }
@@ -179,8 +185,8 @@ fn expect_same_advice(course: Course, model: Model, lesson: Int, allowance: u32)
 
 test "a course agrees with the model" (steps: Steps) {
   var course = Course.new(), model = Model {}
-  for step in steps {
-    take_step(edit course, edit model, step)
+  for (step, marks) in steps {
+    take_step(edit course, edit model, step, marks)
     for number, passage in model.passages {
       expect course.first_lesson(number) == model.first_lesson(passage)
     }
