@@ -14,11 +14,6 @@
 - **Which word is "most useful"?** Here it's the dictionary form that would make the most passages
   suitable, if it alone were added to the lesson. Grammar topics are never suggested. If no word
   opens a passage, the suggestion may be one whose grammar hasn't been taught.
-- **Should names that only look alike be the same?** Here they aren't. λόγος is another word if it has
-  a byte order mark before it, as a file's first word may, or a zero byte, a zero-width space, a soft
-  hyphen, a Latin o or a lunate ϲ in it. Its passage then stays unreadable after λόγος is taught, and
-  if other passages have the plain λόγος, `teach` doesn't return 0 to warn of that. The alternative is
-  to refuse or remove invisible characters, and to merge a letter's shapes.
 
 ## Rules that always hold
 1. A word counts as known only when its dictionary form and all its grammar have been taught, and
@@ -31,11 +26,15 @@
 6. No other word would open up more passages than the one that's suggested.
 7. A call that's refused changes nothing, and says why.
 8. No passage, name, lesson or number ends the caller's program, as long as there's memory for it.
+9. Putting any of the invisible characters that README.md lists into a name, between its characters or
+   at either end, never changes any answer. No other character is ignored, apart from the white space
+   around a name.
 
 ## Other rules
 - Names are UTF-8. They're compared in Unicode NFC, without the white space around them. Accents,
   breathings and capitals matter, so τίς isn't τις. Homographs need names of their own.
-- A letter's other shapes and raised numbers are kept too, so ϐ isn't β and δέω² isn't δέω2.
+- Raised numbers are kept too, so δέω² isn't δέω2.
+- A zero-width space doesn't separate words, so οὐ and μή with one between them are οὐμή.
 - A word and a topic with the same name are different things.
 - Any 64-bit whole number is a lesson, and what a lesson teaches counts as known in that lesson.
 - `max_footnotes` has no sign, so C turns -1 into a limit that every passage meets.

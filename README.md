@@ -64,6 +64,11 @@ Each begins with `readiness_Course_`, and out/readiness.h has the details.
 A tie for the next word goes to the one that removes the most footnotes, then to the one that's in
 the most passages, and then to the one that comes first in them.
 
+These invisible characters are ignored wherever they are in a name, and names in results have none
+of them: U+00AD, U+200B to U+200F, U+202A to U+202E, U+2060, U+2066 to U+2069, and U+FEFF. A name
+with nothing but those and white space is blank. Other look-alikes stay different names, so lunate ϲ
+isn't ς, ϐ isn't β, and a Latin o isn't an omicron.
+
 A name that's blank or isn't UTF-8, an empty passage and an unknown passage number come back as
 failures. Several threads may read a course at once, but a call that changes it needs it alone. Texts
 in results have no zero byte at the end.
@@ -87,7 +92,9 @@ took 0.2 s and 25 MB. Moving the commonest topic took 1 ms, and the slowest ques
 These hold for passages, names and lessons of any size.
 - A passage keeps all of the caller's words, each with exactly the dictionary form and topics that it
   was given. No later call changes them.
-- A name is all of the caller's text, without the white space around it, in NFC.
+- A name is all of the caller's text, without the listed invisible characters and then without the
+  white space around it, in NFC. So two UTF-8 names that differ only in those characters mean the same
+  thing, or get the same refusal.
 - A word counts as known exactly when its dictionary form and all its grammar have been taught.
 - A passage's footnotes point to exactly its unknown words, once each, where each first occurs.
 - A footnote names its word's dictionary form, says truly whether that's new, and lists exactly the
@@ -119,8 +126,10 @@ passes true sizes and follows the rules above.
 - The last tie-break for the next word, which is by where it first comes in the passages.
 - That a name from a footnote or a suggestion means the same thing when it's passed back to `teach`.
 - Which Greek spellings NFC makes the same, and which it keeps apart.
+- That NFC never puts an invisible character back into a name.
 - The C interface, by the programs in hosts/c, which test/hosts.sh runs. They include four threads
   that read at once, and inside `readiness_TRY`, a bad `kind` and a lack of memory at each allocation
   of each call on a small course. If valgrind is installed, it looks for leaks and races.
 
-tests/model.tests also compares every call with a slow model, on random courses.
+tests/model.tests also compares every call with a slow model, on random courses whose names have
+invisible characters in them.

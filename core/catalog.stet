@@ -2,7 +2,9 @@
 
 import unicode
 import ./plan { ItemId }
-import ./visible { is_ignored, visible_bytes, visible_chars }
+import ./visible {
+  is_ignored, may_have_invisibles, visible_bytes, visible_chars, without_invisibles,
+}
 
 // A word and a topic are different items, even if they have the same name.
 pub type Kind = word | topic
@@ -61,7 +63,12 @@ pub fn read_item(kind: Kind, name: [u8]) -> Item fails BadName {
   claim if succeeds { problem_with(name) is none and means(kind, name, result) }
   claim if fails problem { problem_with(name) == problem }
 
-  text = unicode.trim(name.utf8() else fail :not_utf8)
+  typed = name.utf8() else fail :not_utf8
+
+  // Invisible characters go first, since one would stop the trimming or part a letter and its
+  // accent.
+  visible: Str = if may_have_invisibles(typed) { without_invisibles(typed) } else { typed }
+  text = unicode.trim(visible)
   if text.is_empty() { fail :blank }
   Item { kind, name: unicode.nfc(text) }
 }

@@ -1,4 +1,4 @@
-// Says which characters of a name count. Files and editors add others, which a teacher can't see.
+// Removes the characters that files and editors leave in a name, and that a teacher can't see.
 
 // README.md gives this list. It's shorter than Unicode's list of ignorable characters.
 pub spec fn is_ignored(code: Int) -> Bool {
@@ -15,6 +15,7 @@ pub spec fn visible_bytes(text: [u8]) -> [u8] {
   decreases text.size
 
   claim result.size <= text.size and is_utf8(result) and utf8_chars(result) == visible_chars(text)
+  claim if (every byte in text { not may_begin_invisible(byte) }) { result == text }
 
   if text.size == 0 { return [] }
   proof utf8_rest(text)
@@ -24,4 +25,38 @@ pub spec fn visible_bytes(text: [u8]) -> [u8] {
   proof utf8_chars_join(text[..width], rest)
   proof utf8_join(text[..width], rest)
   if is_ignored(utf8_point(text, 0)) { rest } else { text[..width] + rest }
+}
+
+table is_invisible(c: Char) -> Bool {
+  '\u{ad}'                => true  // Soft hyphen
+  '\u{200b}'..='\u{200f}' => true  // Zero-width space, joiners and direction marks
+  '\u{202a}'..='\u{202e}' => true  // Direction embeddings and overrides
+  '\u{2060}'              => true  // Word joiner
+  '\u{2066}'..='\u{2069}' => true  // Direction isolates
+  '\u{feff}'              => true  // Byte order mark
+  else                    => false
+}
+
+// Each invisible character begins with one of these bytes, and no Greek or ASCII letter does.
+fn may_begin_invisible(byte: u8) -> Bool { byte is 0xc2 | 0xe2 | 0xef }
+
+// A corpus has millions of names, so this saves decoding and copying the ordinary ones.
+pub fn may_have_invisibles(text: Str) -> Bool {
+  claim result or visible_bytes(text) == text.bytes
+
+  text.bytes.any(may_begin_invisible)
+}
+
+pub fn without_invisibles(text: Str) -> Text {
+  claim result.bytes == visible_bytes(text)
+
+  var visible = ""
+  for c in text.chars {
+    invariant utf8_chars(visible) + visible_chars(_rest) == visible_chars(text)
+
+    if not is_invisible(c) { visible.push_char(c) }
+  }
+
+  proof utf8_back(visible, visible_bytes(text))
+  visible
 }

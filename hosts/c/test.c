@@ -102,6 +102,18 @@ static void names_are_copied(readiness_Course *course) {
   EXPECT(first_lesson(course, 1) == 4);
 }
 
+static void invisible_characters_are_ignored(readiness_Course *course) {
+  readiness_TaggedWord word = {.dictionary_form = bytes("ἀ\u00ADμήν")};
+  EXPECT(add(course, &word, 1).kind == readiness_IntOrBadPassage_ok);
+  readiness_FootnoteListOrNoSuchPassage notes = readiness_Course_footnotes(course, 1, 1);
+  EXPECT(notes.kind == readiness_FootnoteListOrNoSuchPassage_ok && notes.ok.size == 1);
+  EXPECT(is_text(notes.ok.data[0].dictionary_form, "ἀμήν"));
+  readiness_drop_FootnoteList(&notes.ok);
+
+  EXPECT(teach(course, readiness_Kind_word, "\uFEFFἀμήν", 4) == 1);
+  EXPECT(first_lesson(course, 1) == 4);
+}
+
 // None of these calls is inside readiness_TRY, so a stop would end the test.
 static void bad_input_is_refused_without_stopping(readiness_Course *course) {
   readiness_IntOrBadPassage added = add(course, NULL, 0);
@@ -186,6 +198,7 @@ int main(void) {
     a_passage_suits_a_large_enough_allowance,
     words_are_suggested_until_all_are_taught,
     names_are_copied,
+    invisible_characters_are_ignored,
     bad_input_is_refused_without_stopping,
     several_threads_read_at_once,
   };
