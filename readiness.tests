@@ -240,3 +240,15 @@ test "a zero-width space isn't a space, and a lunate sigma isn't a final one" {
   expect course.teach(:word, "λόγος", 1) == 1 and course.teach(:word, "οὐμή", 1) == 1
   expect course.suitable_passages(1, 0).map(reading => reading.passage) == [0, 3]
 }
+
+test "a name with a zero byte is refused, and changes nothing" {
+  var course = course_of(["καί"])
+  _ = course.teach(:word, "καί", 5)
+  expect course.teach(:word, "καί\u{0}", 1) fails :zero_byte
+  expect course.unteach(:word, "κ\u{0}αί") fails :zero_byte
+  expect course.teach(:word, "\u{0}", 1) fails :zero_byte
+  expect course.teach(:word, [0x00, 0xff], 1) fails :not_utf8
+  expect course.add("καί λόγος\u{0}") fails :bad_tag(BadTag { position: 1, problem: :zero_byte })
+  expect course.first_lesson(0) == 5
+  expect course.add("καί") == 1
+}

@@ -12,8 +12,9 @@ pub type Kind = word | topic
 // Something that can be taught.
 pub data Item { kind: Kind, name: Text }
 
-// A name is refused if it isn't UTF-8, or has nothing but white space and invisible characters.
-pub type BadName = not_utf8 | blank
+// A name is refused if it isn't UTF-8, has nothing but white space and invisible characters, or has
+// a zero byte, which means that a C program passed a wrong size.
+pub type BadName = not_utf8 | blank | zero_byte
 
 // Returns a name without its invisible characters, or none if it isn't UTF-8.
 spec fn visible_text(name: [u8]) -> Str? {

@@ -4,6 +4,10 @@
 
 enum { NEVER = -1 };
 
+// A program that's already compiled knows the reasons by these numbers.
+_Static_assert(readiness_BadName_not_utf8 == 0 && readiness_BadName_blank == 1 && readiness_BadName_zero_byte == 2,
+               "a reason's number changed");
+
 static readiness_IntOrBadPassage add(readiness_Course *course, const readiness_TaggedWord *words, size_t count) {
   return readiness_Course_add_passage(course, (readiness_TaggedWordSlice){words, count});
 }
@@ -132,6 +136,18 @@ static void bad_input_is_refused_without_stopping(readiness_Course *course) {
   EXPECT(first.kind == readiness_IntOrNoneOrNoSuchPassage_failed && first.failed.number == 1);
 }
 
+// sizeof counts the zero byte at the end of a string, where strlen doesn't.
+static void a_wrong_size_is_refused(readiness_Course *course) {
+  readiness_Bytes name = {(const uint8_t *)"καί", sizeof "καί"};
+  readiness_IntOrBadName taught = readiness_Course_teach(course, readiness_Kind_word, name, 1);
+  EXPECT(taught.kind == readiness_IntOrBadName_failed && taught.failed == readiness_BadName_zero_byte);
+
+  readiness_TaggedWord words[] = {{.dictionary_form = bytes("καί")}, {.dictionary_form = bytes("ὁ"), .grammar = {&name, 1}}};
+  readiness_IntOrBadPassage added = add(course, words, COUNT(words));
+  EXPECT(added.kind == readiness_IntOrBadPassage_failed && added.failed.kind == readiness_BadPassage_bad_tag);
+  EXPECT(added.failed.bad_tag.position == 1 && added.failed.bad_tag.problem == readiness_BadName_zero_byte);
+}
+
 static void *read_everything(void *shared) {
   const readiness_Course *course = shared;
   for (int i = 0; i < 200; i++) {
@@ -200,6 +216,7 @@ int main(void) {
     names_are_copied,
     invisible_characters_are_ignored,
     bad_input_is_refused_without_stopping,
+    a_wrong_size_is_refused,
     several_threads_read_at_once,
   };
 
