@@ -24,6 +24,7 @@ spec fn visible_text(name: [u8]) -> Str? {
 // Returns why a name has to be refused, or none if it has to be accepted.
 pub spec fn problem_with(name: [u8]) -> BadName? {
   text = visible_text(name) else return :not_utf8
+  if name.has(0) { return :zero_byte }
   if unicode.trim(text).is_empty() { :blank } else { none }
 }
 
@@ -45,9 +46,10 @@ pub proof fn invisibles_change_nothing(kind: Kind, a: Str, b: Str, item: Item) {
   utf8_back(visible_bytes(a), visible_bytes(b))
 }
 
-// A name that has none of them loses nothing but the white space around it.
+// A name that has none of them and no zero byte loses nothing but the white space around it.
 pub proof fn other_characters_are_kept(kind: Kind, name: Str, item: Item) {
   require every code in utf8_chars(name) { not is_ignored(code) }
+  require not name.has(0)
 
   claim problem_with(name) == if unicode.trim(name).is_empty() { :blank } else { none }
   claim means(kind, name, item)

@@ -43,8 +43,19 @@ test "invisible characters change no name" (kind: Kind, typed: List<Piece>, mark
   expect read_item(kind, with_marks(plain, marks)) == item
 }
 
+test "a zero byte is refused anywhere, unless the name isn't UTF-8" (
+  kind: Kind,
+  before: Text,
+  after: Text,
+  marks: Marks,
+) {
+  name = with_marks("{before}\u{0}{after}", marks)
+  expect read_item(kind, name) fails :zero_byte
+  expect read_item(kind, concat([name, [0xff]])) fails :not_utf8
+}
+
 test "just the listed characters are ignored, and NFC never makes one of them" {
-  for code in 0..=0x10ffff {
+  for code in 1..=0x10ffff {
     c = Char.of(u32(code)) else continue
     name = word("α{c}β").name
     expect name == if invisibles.has(c) { "αβ" } else { unicode.nfc("α{c}β") }

@@ -15,6 +15,7 @@ pub spec fn visible_bytes(text: [u8]) -> [u8] {
   decreases text.size
 
   claim result.size <= text.size and is_utf8(result) and utf8_chars(result) == visible_chars(text)
+  claim result.has(0) == text.has(0)
   claim if (every byte in text { not may_begin_invisible(byte) }) { result == text }
 
   if text.size == 0 { return [] }

@@ -24,6 +24,7 @@ type Step =
   | add(ModelPassage)
   | add_with_bad_tag(ModelPassage)
   | move_word(Form, LessonChoice?)
+  | move_with_zero_byte(Form, LessonChoice?)
   | move_topic(Topic, LessonChoice?)
   | move_all_topics(LessonChoice)  // Without this, few words with many topics would get known.
 
@@ -144,6 +145,10 @@ fn take_step(edit course: Course, edit model: Model, step: Step, marks: Marks) {
       to = choice.map(at => lessons[at])
       expect move(edit course, :word, with_marks(form.name, marks), to) == model.passages_with(form)
       model.word_lessons[form] = to
+    }
+    :move_with_zero_byte(form, choice) => {
+      name = with_marks("{form.name}\u{0}", marks)
+      expect move(edit course, :word, name, choice.map(at => lessons[at])) fails :zero_byte
     }
     :move_topic(topic, choice) =>
       move_topic(edit course, edit model, topic, marks, choice.map(at => lessons[at]))
