@@ -29,6 +29,7 @@
 9. Putting any of the invisible characters that README.md lists into a name, between its characters or
    at either end, never changes any answer. No other character is ignored, apart from the white space
    around a name.
+10. The reasons for a refusal keep their names and numbers in C, so a new one goes last.
 
 ## Other rules
 - Names are UTF-8. They're compared in Unicode NFC, without the white space around them. Accents,

@@ -69,9 +69,10 @@ of them: U+00AD, U+200B to U+200F, U+202A to U+202E, U+2060, U+2066 to U+2069, a
 with nothing but those and white space is blank. Other look-alikes stay different names, so lunate ϲ
 isn't ς, ϐ isn't β, and a Latin o isn't an omicron.
 
-A name that's blank or isn't UTF-8, an empty passage and an unknown passage number come back as
-failures. Several threads may read a course at once, but a call that changes it needs it alone. Texts
-in results have no zero byte at the end.
+A bad name, an empty passage and an unknown passage number come back as failures. A name's reason is
+the first of `not_utf8`, `zero_byte` and `blank` that's true of it. A zero byte anywhere means that
+the size is wrong, so pass `strlen` and not `sizeof`. Texts in results have no zero byte at the end.
+Several threads may read a course at once, but a call that changes it needs it alone.
 
 Running out of memory, or passing a `kind` that isn't one of the two, ends the process. To carry on
 instead, write `readiness_TRY(NULL, call)`, which gives `readiness_RETURNED` unless the call stopped.
@@ -109,8 +110,8 @@ These hold for passages, names and lessons of any size.
   any passage has an untaught dictionary form.
 - Putting the suggested word in that lesson makes as many more passages suitable as was promised.
 - Teaching or unteaching one thing moves nothing else, and returns how many passages have it.
-- A call is refused only for a name that's blank or isn't UTF-8, an empty passage or an unknown
-  passage number, and always for those. It then changes nothing, and gives a true reason.
+- A call is refused only for a name that isn't UTF-8, has a zero byte or is blank, an empty passage or
+  an unknown passage number, and always for those. It then changes nothing, and gives a true reason.
 - No passage, name, lesson or number makes a call panic, which would end the C program. That includes
   reading outside a list. The exceptions are the two run-time checks below.
 

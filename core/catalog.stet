@@ -67,6 +67,7 @@ pub fn read_item(kind: Kind, name: [u8]) -> Item fails BadName {
   claim if fails problem { problem_with(name) == problem }
 
   typed = name.utf8() else fail :not_utf8
+  if name.has(0) { fail :zero_byte }
 
   // Invisible characters go first, since one would stop the trimming or part a letter and its
   // accent.
