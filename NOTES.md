@@ -1,29 +1,18 @@
 # Notes
 
-## Open questions about the spec
-- **What is "a word" in "once each"?** Here it's a dictionary form together with its set of grammar
-  topics. So λόγος as a nominative and as a genitive are two words, since a class may know one and
-  not the other, while the same nominative twice gets one footnote. This has two effects:
-  - If the cases are taught and ὁ isn't, then ὁ, τοῦ and τῷ get three footnotes that each say "new
-    word ὁ", and use up three of those allowed. The alternative is one for each dictionary form, which
-    would make more passages suitable.
-  - οὐ and οὐκ have the same tags, so only the first gets a footnote. To tell them apart, the library
-    would have to be given each word's spelling.
-- **Which passages are "suitable"?** Here it's those that need no more footnotes at a lesson than the
-  teacher allows. A passage is *readable* only when it needs none.
-- **Which word is "most useful"?** Here it's the dictionary form that would make the most passages
-  suitable, if it alone were added to the lesson. Grammar topics are never suggested. If no word
-  opens a passage, the suggestion may be one whose grammar hasn't been taught.
-
 ## Rules that always hold
 1. A word counts as known only when its dictionary form and all its grammar have been taught, and
    then it always does.
-2. A passage's footnotes list exactly its unknown words, once each.
+2. A passage's footnotes list exactly its unknown words, once each. That's once for each dictionary
+   form and set of topics. So ὁ, τοῦ and τῷ get three footnotes, since a beginner may not see that
+   they're one word, and οὐ and οὐκ share one.
 3. A passage's first lesson is never out of date. Its words are all known from that lesson on, and at
    no lesson before it.
 4. Moving a topic or a word earlier never makes any passage become readable later.
 5. The suitable passages are exactly those that need no more footnotes than the teacher allows.
-6. No other word would open up more passages than the one that's suggested.
+   A passage is *readable* only when it needs none.
+6. The most useful word is the dictionary form that would make the most passages suitable, if it alone
+   were added to the lesson. That's the one that's suggested.
 7. A call that's refused changes nothing, and says why.
 8. No passage, name, lesson or number ends the caller's program, as long as there's memory for it.
 9. Putting any of the invisible characters that README.md lists into a name, between its characters or
@@ -44,6 +33,6 @@
 - If several words of a passage have a bad tag, the refusal points to the first of them.
 - A word or a topic is in at most one lesson, so teaching it again moves it.
 - A word that's planned for a later lesson can be suggested. So can one that opens no passage yet, if
-  no other does.
+  no other does, even if its grammar hasn't been taught. A topic is never suggested.
 - A passage can't be changed or removed, and nothing is saved. The caller builds a new course from
   its own texts.

@@ -119,6 +119,15 @@ test "a footnote lists every untaught topic of a verb, once each" {
     == ["aorist", "genitive", "participle", "passive", "plural"]
 }
 
+test "a word gets a footnote for each set of topics that it has" {
+  // These are the tags of ὁ τοῦ τῷ οὐ οὐκ.
+  var course = course_of(["ὁ:nominative ὁ:genitive ὁ:dative οὐ οὐ"])
+  for topic in ["nominative", "genitive", "dative"] { _ = course.teach(:topic, topic, 1) }
+  expect course.footnotes(0, 1).map(note => note.position) == [0, 1, 2, 3]
+  expect course.suitable_passages(1, 3).is_empty()
+  expect course.suitable_passages(1, 4) == [Reading { passage: 0, footnote_count: 4 }]
+}
+
 test "suitable passages come with the fewest footnotes first" {
   var course = Course.new()
   for text in ["ὁ θεός ἀγάπη", "ὁ λόγος ὁ λόγος", "ὁ", "ὁ θεός"] { _ = course.add(text) }
