@@ -19,6 +19,12 @@
    at either end, never changes any answer. No other character is ignored, apart from the white space
    around a name.
 10. The reasons for a refusal keep their names and numbers in C, so a new one goes last.
+11. A sheet reports each of its lesson's items exactly once: under the first passage that practises it,
+    or as unpractised if none on the sheet does.
+12. Every passage that the library adds to a sheet is eligible, fits, and practises something new. It
+    stops only when no such passage is left.
+13. Assigning and unassigning change no first lesson, footnote, suitable passage or next word. The list
+    of assignments is never out of date.
 
 ## Other rules
 - Names are UTF-8. They're compared in Unicode NFC, without the white space around them. Accents,
@@ -36,3 +42,12 @@
   no other does, even if its grammar hasn't been taught. A topic is never suggested.
 - A passage can't be changed or removed, and nothing is saved. The caller builds a new course from
   its own texts.
+- A passage is assigned to one lesson at most, so assigning it again replaces its lesson and allowance.
+  It needn't be suitable, and it stays assigned whatever happens to the plan.
+- A passage's own allowance only says whether it's within it in the list of assignments. A sheet
+  doesn't use it.
+- A passage that's assigned to any lesson, earlier or later, is never added to another lesson's sheet,
+  and isn't counted for an unpractised item. So unassigning it can help where that count is 0.
+- That count includes the eligible passages that don't fit.
+- A sheet's two lengths are 64-bit numbers with no sign. So C turns -1 into a greatest total that every
+  sheet meets, or a least length that no passage does. A greatest total of 0 means 0.
