@@ -9,6 +9,7 @@ must only panic explicitly
 import ./core/advice {
   Gain, counts_of, footnotes_with, is_new_in, knows_with, most_useful_word, opened_by, usefulness,
 }
+import ./core/assignments { AssignedReading, Assignment, Assignments, assigned_readings }
 import ./core/catalog { BadName, Catalog, Item, Kind, problem_with, read_item }
 import ./core/index { Index, PassageNumber, is_first_lesson, is_no_later }
 import ./core/passage { Passage, Word, are_footnotes, has_tag, knows }
@@ -43,8 +44,8 @@ pub data Footnote {
 // A word to teach, and what teaching it would do.
 pub data Suggestion { dictionary_form: Text, gain: Gain }
 
-// One class's passages and lessons.
-pub type Course { catalog: Catalog, index: Index }
+// One class's passages, lessons and assigned readings.
+pub type Course { catalog: Catalog, index: Index, assignments: Assignments }
   // A name that's seen for the first time hasn't been taught.
   claim every id: ItemId {
     id < @catalog.items.size or @index.plan.lesson_of(id) is none
@@ -54,6 +55,8 @@ pub type Course { catalog: Catalog, index: Index }
   claim every passage in @index.passages {
     every word in passage.words { has_names(word, @catalog.items) }
   }
+
+  claim every number, _ in @assignments { number < @index.passages.size }
 
 spec fn has_names(word: Word, items: [Item]) -> Bool {
   word.dictionary_form < items.size
@@ -79,7 +82,7 @@ export fn Course.new() -> Course {
   claim never panics
   claim result.index.passages.is_empty() and every item: Item { result.lesson_of(item) is none }
 
-  Course { catalog: Catalog.new(), index: Index.new() }
+  Course { catalog: Catalog.new(), index: Index.new(), assignments: Map() }
 }
 
 // Adds a passage, given its words in reading order, and returns its number. Passages are numbered
@@ -320,4 +323,26 @@ export fn Course.next_word(self, lesson: Lesson, max_footnotes: u32) -> Suggesti
 
   (form, gain) = try most_useful_word(@index.passages, @index.plan, lesson, max_footnotes)
   Suggestion { dictionary_form: @name_of(form), gain }
+}
+
+// Assigns a passage to a lesson with an allowance of footnotes, in place of any lesson and
+// allowance that it had. Returns how many footnotes it needs there, which may be more than are
+// allowed.
+export fn Course.assign(edit self, passage: Int, lesson: Lesson, max_footnotes: u32) -> Size
+    fails NoSuchPassage {
+  found = @index.passages.get(passage) else fail NoSuchPassage { number: passage }
+  @assignments[passage] = Assignment { lesson, max_footnotes }
+  found.count_footnotes(@index.plan, lesson)
+}
+
+// Takes a passage out of its lesson, if it's assigned to one.
+export fn Course.unassign(edit self, passage: Int) fails NoSuchPassage {
+  if not (0 <= passage < @index.passages.size) { fail NoSuchPassage { number: passage } }
+  @assignments.swap_remove(passage)
+}
+
+// Returns every assigned passage, by lesson and then by number, with the footnotes that it needs as
+// the lessons stand now.
+export fn Course.assigned_readings(self) -> List<AssignedReading> {
+  assigned_readings(@assignments, @index.passages, @index.plan)
 }

@@ -261,3 +261,64 @@ test "a name with a zero byte is refused, and changes nothing" {
   expect course.first_lesson(0) == 5
   expect course.add("καί") == 1
 }
+
+// Three lessons, and seven short passages from John.
+fn johannine_course() -> Course {
+  var course = course_of([
+    "ἐν ἀρχή:dative εἰμί:imperfect ὁ:nominative λόγος:nominative",
+    "ὁ:nominative λόγος:nominative",
+    "θεός:nominative εἰμί:imperfect ὁ:nominative λόγος:nominative",
+    "ἐν ἀρχή:dative",
+    "ὁ:nominative θεός:nominative ἀγάπη:nominative εἰμί:present",
+    "ἐν ὁ:dative κόσμος:dative εἰμί:imperfect",
+    "ὁ:nominative θεός:nominative ὁ:nominative θεός:nominative",
+  ])
+
+  for (lesson, words, topics) in [
+    (1, "ὁ λόγος", "nominative present"),
+    (2, "ἀρχή ἐν εἰμί θεός φῶς", "dative"),
+    (3, "κόσμος", "imperfect"),
+  ] {
+    for word in words.words() { _ = course.teach(:word, word, lesson) }
+    for topic in topics.words() { _ = course.teach(:topic, topic, lesson) }
+  }
+
+  course
+}
+
+// Writes each assignment like "3 in 2: 1 of 0 over", with the footnotes that it needs and is
+// allowed.
+fn Course.listed(self) -> List<Text> {
+  @assigned_readings().map(reading => {
+    "{reading.passage} in {reading.lesson}: {reading.footnote_count} of {reading.max_footnotes}"
+      + if reading.is_within_allowance { "" } else { " over" }
+  })
+}
+
+test "the list of assignments shows which readings a change of plan has spoiled" {
+  var course = johannine_course()
+  expect course.assign(0, 3, 0) == 0 and course.assign(3, 2, 0) == 0 and course.assign(1, 2, 0) == 0
+  expect course.listed() == ["1 in 2: 0 of 0", "3 in 2: 0 of 0", "0 in 3: 0 of 0"]
+
+  _ = course.teach(:topic, "dative", 4)
+  expect course.listed() == ["1 in 2: 0 of 0", "3 in 2: 1 of 0 over", "0 in 3: 1 of 0 over"]
+
+  expect course.assign(3, 4, 2) == 0
+  listed = course.listed()
+  expect listed == ["1 in 2: 0 of 0", "0 in 3: 1 of 0 over", "3 in 4: 0 of 2"]
+
+  expect course.assign(7, 1, 0) fails NoSuchPassage { number: 7 }
+  expect course.unassign(-1) fails NoSuchPassage { number: -1 }
+  course.unassign(2)
+  expect course.listed() == listed
+}
+
+test "a passage can be assigned before it's suitable, and unassigned again" {
+  var course = johannine_course()
+  expect course.assign(3, 1, 0) == 2 and course.assign(5, Int.min_value(), u32.max_value()) == 4
+  expect course.listed() == ["5 in {Int.min_value()}: 4 of 4294967295", "3 in 1: 2 of 0 over"]
+
+  course.unassign(5)
+  expect course.listed() == ["3 in 1: 2 of 0 over"]
+  expect course.unassign(each(7, Int.max_value())) fails NoSuchPassage { .. }
+}

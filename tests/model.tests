@@ -2,7 +2,8 @@
 // index, and finds the next word by trying each one. Only the library sees the invisible characters
 // in a step's names, so they mustn't change any answer.
 
-import ../readiness { BadPassage, Course }
+import ../readiness { BadPassage, Course, NoSuchPassage }
+import ../core/assignments { AssignedReading }
 import ../core/catalog { Kind }
 import ../core/tagging { TaggedWord }
 import ./marks { Marks, with_marks }
@@ -17,6 +18,12 @@ type Topic = dative | plural | aorist | passive | third_declension_i | third_dec
 const lessons: List<Int> = [Int.min_value(), -1, 1, 2, Int.max_value()]
 type LessonChoice = Int where 0 <= it < 5
 
+const allowances: List<u32> = [0, 1, 2, 5, u32.max_value()]
+type AllowanceChoice = Int where 0 <= it < 5
+
+// Some of these are past the last passage, or before the first.
+type PassageChoice = Int where -1 <= it < 6
+
 data ModelWord { form: Form, topics: List<Topic> } where topics.size <= 9
 data ModelPassage { words: List<ModelWord> } where 1 <= words.size <= 10
 
@@ -27,13 +34,18 @@ type Step =
   | move_with_zero_byte(Form, LessonChoice?)
   | move_topic(Topic, LessonChoice?)
   | move_all_topics(LessonChoice)  // Without this, few words with many topics would get known.
+  | assign(PassageChoice, LessonChoice, AllowanceChoice)
+  | unassign(PassageChoice)
 
 type Steps = List<(Step, Marks)> where it.size <= 30
+
+data ModelAssignment { number: Int, lesson: Int, allowance: u32 }
 
 data Model {
   passages: List<ModelPassage> = [],
   word_lessons: Map<Form, Int?> = Map(),
   topic_lessons: Map<Topic, Int?> = Map(),
+  assignments: List<ModelAssignment> = [],
 }
 
 fn Model.has_word(self, form: Form, lesson: Int) -> Bool {
@@ -106,6 +118,26 @@ fn Model.next_word(self, lesson: Int, allowance: Int) -> (Text, (Int, Int, Int))
   best
 }
 
+fn Model.assigned_readings(self) -> List<AssignedReading> {
+  var readings = List<AssignedReading>()
+  for lesson in lessons {
+    for number, passage in @passages {
+      assigned =
+        @assignments.first_where(it => it.number == number and it.lesson == lesson) else continue
+      needed = @footnotes(passage, lesson).size
+      readings.push(AssignedReading {
+        passage: number,
+        lesson,
+        max_footnotes: assigned.allowance,
+        footnote_count: needed,
+        is_within_allowance: needed <= assigned.allowance,
+      })
+    }
+  }
+
+  readings
+}
+
 // Adds a passage's words, followed by `ending`.
 fn add(edit course: Course, passage: ModelPassage, marks: Marks, ending: [TaggedWord]) -> Int {
   forms = passage.words.map(word => with_marks(word.form.name, marks))
@@ -157,6 +189,24 @@ fn take_step(edit course: Course, edit model: Model, step: Step, marks: Marks) {
         move_topic(edit course, edit model, topic, marks, lessons[choice])
       }
     }
+    :assign(number, _, _) if model.passages.get(number) is none => {
+      expect course.assign(number, 1, 0) fails NoSuchPassage { .. }
+    }
+    :assign(number, choice, allowed) => {
+      lesson = lessons[choice]
+      allowance = allowances[allowed]
+      expect course.assign(number, lesson, allowance)
+        == model.footnotes(model.passages[number], lesson).size
+      model.assignments.retain(assigned => assigned.number != number)
+      model.assignments.push(ModelAssignment { number, lesson, allowance })
+    }
+    :unassign(number) if model.passages.get(number) is none => {
+      expect course.unassign(number) fails NoSuchPassage { .. }
+    }
+    :unassign(number) => {
+      course.unassign(number)
+      model.assignments.retain(assigned => assigned.number != number)
+    }
   }
 }
 
@@ -195,12 +245,12 @@ test "a course agrees with the model" (steps: Steps) {
     for number, passage in model.passages {
       expect course.first_lesson(number) == model.first_lesson(passage)
     }
+
+    expect course.assigned_readings() == model.assigned_readings()
   }
 
   for lesson in lessons + [0] {
     for number in 0..model.passages.size { expect_same_footnotes(course, model, number, lesson) }
-    for allowance in [u32(0), 1, 2, 5, u32.max_value()] {
-      expect_same_advice(course, model, lesson, allowance)
-    }
+    for allowance in allowances { expect_same_advice(course, model, lesson, allowance) }
   }
 }

@@ -82,7 +82,26 @@ static void next_word(readiness_Course *course) {
   readiness_drop_SuggestionOrNone(&next);
 }
 
-typedef struct { void (*run)(readiness_Course *); bool changes_the_course; } Call;
+static void assign(readiness_Course *course) {
+  EXPECT(readiness_Course_assign(course, 0, 1, 2).kind == readiness_IntOrNoSuchPassage_ok);
+}
+
+static void assigned_readings(readiness_Course *course) {
+  readiness_AssignedReadingList list = readiness_Course_assigned_readings(course);
+  EXPECT(list.size == 1 && list.data[0].footnote_count == 2);
+  readiness_drop_AssignedReadingList(&list);
+}
+
+static void unassign(readiness_Course *course) {
+  EXPECT(readiness_Course_unassign(course, 0).kind == readiness_NothingOrNoSuchPassage_ok);
+}
+
+// If there's a `prepare`, it runs first, with no limit on memory.
+typedef struct {
+  void (*run)(readiness_Course *);
+  bool changes_the_course;
+  void (*prepare)(readiness_Course *);
+} Call;
 
 // Returns whether the call got by with that many allocations. Only the call itself is inside
 // readiness_TRY, and the course is built and freed outside it.
@@ -90,6 +109,7 @@ static bool try_with(Call call, int allocations) {
   readiness_Course course;
   readiness_Course_new(&course);
   add_passage(&course);
+  if (call.prepare) call.prepare(&course);
 
   allocations_left = allocations;
   readiness_TryStatus status = readiness_TRY(NULL, call.run(&course));
@@ -120,8 +140,9 @@ int main(void) {
   readiness_use_allocator(&allocator);
 
   Call calls[] = {
-    {add_passage, true}, {teach, true},              {unteach, true},
-    {footnotes, false},  {suitable_passages, false}, {next_word, false},
+    {add_passage, true, NULL}, {teach, true, NULL},              {unteach, true, NULL},
+    {footnotes, false, NULL},  {suitable_passages, false, NULL}, {next_word, false, NULL},
+    {assign, true, NULL},      {assigned_readings, false, assign},
   };
 
   for (size_t i = 0; i < COUNT(calls); i++) {
@@ -129,6 +150,9 @@ int main(void) {
     while (!try_with(calls[i], allocations)) EXPECT(++allocations < 1000);
     EXPECT(allocations > 0);
   }
+
+  // This one needs no memory.
+  EXPECT(try_with((Call){unassign, true, assign}, 0));
 
   puts("The out-of-memory tests passed");
 }

@@ -96,6 +96,30 @@ static void words_are_suggested_until_all_are_taught(readiness_Course *course) {
   EXPECT(!readiness_Course_next_word(course, 1, 1).is_some);
 }
 
+static void assignments_follow_the_plan(readiness_Course *course) {
+  readiness_IntOrNoSuchPassage needed = readiness_Course_assign(course, 0, 4, 2);
+  EXPECT(needed.kind == readiness_IntOrNoSuchPassage_ok && needed.ok == 3);
+  readiness_AssignedReadingList list = readiness_Course_assigned_readings(course);
+  EXPECT(list.size == 1 && list.data[0].passage == 0 && list.data[0].lesson == 4 && list.data[0].max_footnotes == 2);
+  EXPECT(list.data[0].footnote_count == 3 && !list.data[0].is_within_allowance);
+  readiness_drop_AssignedReadingList(&list);
+
+  teach(course, readiness_Kind_word, "καί", 4);
+  list = readiness_Course_assigned_readings(course);
+  EXPECT(list.size == 1 && list.data[0].footnote_count == 2 && list.data[0].is_within_allowance);
+  readiness_drop_AssignedReadingList(&list);
+
+  needed = readiness_Course_assign(course, 1, 4, 2);
+  EXPECT(needed.kind == readiness_IntOrNoSuchPassage_failed && needed.failed.number == 1);
+  readiness_NothingOrNoSuchPassage refused = readiness_Course_unassign(course, -1);
+  EXPECT(refused.kind == readiness_NothingOrNoSuchPassage_failed && refused.failed.number == -1);
+
+  EXPECT(readiness_Course_unassign(course, 0).kind == readiness_NothingOrNoSuchPassage_ok);
+  list = readiness_Course_assigned_readings(course);
+  EXPECT(list.size == 0);
+  readiness_drop_AssignedReadingList(&list);
+}
+
 static void names_are_copied(readiness_Course *course) {
   char buffer[] = "ἀμήν";
   readiness_TaggedWord word = {.dictionary_form = bytes(buffer), .grammar = {NULL, 0}};
@@ -165,6 +189,10 @@ static void *read_everything(void *shared) {
     readiness_SuggestionOrNone next = readiness_Course_next_word(course, 1, 0);
     EXPECT(next.is_some && is_text(next.value.dictionary_form, "καί") && next.value.gain.passages_opened == 1);
     readiness_drop_SuggestionOrNone(&next);
+
+    readiness_AssignedReadingList list = readiness_Course_assigned_readings(course);
+    EXPECT(list.size == 1 && list.data[0].is_within_allowance);
+    readiness_drop_AssignedReadingList(&list);
   }
   return NULL;
 }
@@ -174,6 +202,7 @@ static void several_threads_read_at_once(readiness_Course *course) {
   teach(course, readiness_Kind_topic, "genitive", 1);
   teach(course, readiness_Kind_word, "λόγος", 1);
   teach(course, readiness_Kind_word, "καί", 2);
+  EXPECT(readiness_Course_assign(course, 0, 2, 0).kind == readiness_IntOrNoSuchPassage_ok);
 
   pthread_t threads[4];
   for (size_t i = 0; i < COUNT(threads); i++) EXPECT(pthread_create(&threads[i], NULL, read_everything, course) == 0);
@@ -213,6 +242,7 @@ int main(void) {
     footnotes_say_what_is_missing,
     a_passage_suits_a_large_enough_allowance,
     words_are_suggested_until_all_are_taught,
+    assignments_follow_the_plan,
     names_are_copied,
     invisible_characters_are_ignored,
     bad_input_is_refused_without_stopping,
