@@ -17,6 +17,7 @@ import ./core/plan { ItemId, Lesson, is_reached }
 import ./core/readings {
   Reading, are_easiest_first, are_suitable, count_suitable, suitable_passages,
 }
+import ./core/sheet { Request, Sheet, choose_sheet }
 import ./core/tagging {
   NamedWord, TaggedWord, has_problem, is_read_from, is_tagged_as, is_well_tagged, number_words,
   read_word,
@@ -345,4 +346,18 @@ export fn Course.unassign(edit self, passage: Int) fails NoSuchPassage {
 // the lessons stand now.
 export fn Course.assigned_readings(self) -> List<AssignedReading> {
   assigned_readings(@assignments, @index.passages, @index.plan)
+}
+
+// Returns a page of reading that practises a lesson's items, which are the dictionary forms and
+// topics that are in exactly that lesson. It starts with the passages that are assigned to the
+// lesson, by number. This changes nothing, and assigns nothing.
+export fn Course.reading_sheet(
+  self,
+  lesson: Lesson,
+  max_footnotes: u32,
+  min_length: u64,
+  max_total_length: u64,
+) -> Sheet {
+  request = Request { lesson, max_footnotes, min_length, max_total_length }
+  choose_sheet(request, @index.passages, @index.plan, @assignments, @catalog)
 }

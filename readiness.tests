@@ -322,3 +322,55 @@ test "a passage can be assigned before it's suitable, and unassigned again" {
   expect course.listed() == ["3 in 1: 2 of 0 over"]
   expect course.unassign(each(7, Int.max_value())) fails NoSuchPassage { .. }
 }
+
+// Writes a sheet like "6* [0: θεός], 3 [0: ἀρχή, ἐν]; total 6; left φῶς 0". Each passage has a star
+// if it's assigned, then its footnote count and its new items.
+fn written(sheet: Sheet) -> Text {
+  passages = sheet.passages.map(entry => {
+    star = if entry.is_assigned { "*" } else { "" }
+    names = entry.new_items.map(item => item.name)
+    "{entry.passage}{star} [{entry.footnote_count}: {listing(names)}]"
+  })
+
+  left = sheet.unpractised.map(entry => "{entry.item.name} {entry.eligible_passages}")
+  "{listing(passages)}; total {sheet.total_length}; left {listing(left)}"
+}
+
+fn listing(parts: [Text]) -> Text {
+  if parts.is_empty() { "none" } else { parts.join(", ") }
+}
+
+test "a sheet with no room says how many eligible passages practise each item" {
+  expect written(johannine_course().reading_sheet(2, 1, 0, 0))
+    == "none; total 0; left εἰμί 1, θεός 3, φῶς 0, ἀρχή 2, ἐν 2, dative 2"
+}
+
+test "assigned passages are on the sheet by number, whatever their footnotes or length" {
+  var course = johannine_course()
+  for passage in [5, 3] { _ = course.assign(passage, 2, 0) }
+  expect written(course.reading_sheet(2, 0, 3, 5))
+    == "3* [0: ἀρχή, ἐν, dative], 5* [2: none]; total 6; left εἰμί 0, θεός 1, φῶς 0"
+  expect course.suitable_passages(2, 0).map(reading => reading.passage) == [1, 3, 6]
+}
+
+test "a lesson with no items has only its assigned passages" {
+  var course = johannine_course()
+  expect written(course.reading_sheet(9, 0, 0, 100)) == "none; total 0; left none"
+  _ = course.assign(1, 9, 0)
+  expect written(course.reading_sheet(9, 0, 0, 100)) == "1* [0: none]; total 2; left none"
+}
+
+test "a word and a topic with the same name are two items, and the word comes first" {
+  var course = course_of(["καί:καί:aorist"])
+  for topic in ["καί", "aorist"] { _ = course.teach(:topic, topic, 1) }
+  _ = course.teach(:word, "καί", 1)
+  items = [
+    Item { kind: :word, name: "καί" },
+    Item { kind: :topic, name: "aorist" },
+    Item { kind: :topic, name: "καί" },
+  ]
+
+  expect course.reading_sheet(1, 0, 0, 0).unpractised.map(entry => entry.item) == items
+  _ = course.assign(0, 1, 0)
+  expect course.reading_sheet(1, 0, 0, 0).passages[0].new_items == items
+}

@@ -108,3 +108,8 @@ pub fn Catalog.find_or_add(edit self, item: Item) -> ItemId {
   @items.push(item)
   id
 }
+
+// Puts words before topics, each sorted by their bytes.
+pub fn Catalog.in_name_order(self, ids: [ItemId]) -> List<ItemId> {
+  ids.sorted_by(id => (@items[id].kind == :topic, @items[id].name[..]))
+}
