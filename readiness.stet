@@ -351,6 +351,11 @@ export fn Course.assigned_readings(self) -> List<AssignedReading> {
 // Returns a page of reading that practises a lesson's items, which are the dictionary forms and
 // topics that are in exactly that lesson. It starts with the passages that are assigned to the
 // lesson, by number. This changes nothing, and assigns nothing.
+//
+// A passage is eligible if it's assigned to no lesson, needs at most `max_footnotes`, and has at
+// least `min_length` words. Of those that keep the total within `max_total_length`, the one that
+// practises the most new items is added, until none practises any. A tie goes to the fewest
+// footnotes, then to the shortest, and then to the lowest number.
 export fn Course.reading_sheet(
   self,
   lesson: Lesson,

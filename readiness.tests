@@ -374,3 +374,62 @@ test "a word and a topic with the same name are two items, and the word comes fi
   _ = course.assign(0, 1, 0)
   expect course.reading_sheet(1, 0, 0, 0).passages[0].new_items == items
 }
+
+test "a sheet adds the passage that practises the most, and asking assigns nothing" {
+  course = johannine_course()
+  sheet = course.reading_sheet(2, 1, 0, 100)
+  expect written(sheet) == "3 [0: ἀρχή, ἐν, dative], 4 [1: εἰμί, θεός]; total 6; left φῶς 0"
+  expect course.reading_sheet(2, 1, 0, 100) == sheet
+  expect course.assigned_readings().is_empty()
+}
+
+test "a sheet keeps to the allowance and the least length" {
+  course = johannine_course()
+  expect written(course.reading_sheet(2, 0, 0, 100))
+    == "3 [0: ἀρχή, ἐν, dative], 6 [0: θεός]; total 6; left εἰμί 0, φῶς 0"
+  expect written(course.reading_sheet(2, 1, 3, 9))
+    == "0 [1: ἀρχή, ἐν, dative], 4 [1: εἰμί, θεός]; total 9; left φῶς 0"
+}
+
+test "a sheet passes over a passage that doesn't fit" {
+  course = johannine_course()
+  expect written(course.reading_sheet(2, 1, 3, 8))
+    == "0 [1: ἀρχή, ἐν, dative]; total 5; left εἰμί 1, θεός 3, φῶς 0"
+  expect written(course.reading_sheet(2, 1, 3, 4))
+    == "4 [1: εἰμί, θεός]; total 4; left φῶς 0, ἀρχή 1, ἐν 1, dative 1"
+}
+
+test "a sheet builds on its own assigned passages, and leaves another lesson's alone" {
+  var course = johannine_course()
+  expect course.assign(3, 1, 0) == 2 and course.assign(6, 2, 0) == 0
+  expect written(course.reading_sheet(2, 1, 0, 100))
+    == "6* [0: θεός], 0 [1: ἀρχή, ἐν, dative], 4 [1: εἰμί]; total 13; left φῶς 0"
+
+  course.unassign(3)
+  expect written(course.reading_sheet(2, 1, 0, 100))
+    == "6* [0: θεός], 3 [0: ἀρχή, ἐν, dative], 4 [1: εἰμί]; total 10; left φῶς 0"
+}
+
+test "a tie on a sheet goes to the shortest passage, and then to the lowest number" {
+  var course = johannine_course()
+  _ = course.teach(:word, "κόσμος", 2)
+  expect written(course.reading_sheet(3, 0, 0, 100)) == "2 [0: imperfect]; total 4; left none"
+  expect written(course.reading_sheet(3, 0, 5, 100)) == "0 [0: imperfect]; total 5; left none"
+}
+
+test "fewer footnotes beat a shorter passage, and more practice beats both" {
+  var course = course_of(["ὁ ἀμήν", "ὁ ὁ ὁ", "καί ἐν ἀμήν ναί"])
+  for word in ["ὁ", "καί", "ἐν"] { _ = course.teach(:word, word, 1) }
+  expect written(course.reading_sheet(1, 2, 0, 100))
+    == "2 [2: καί, ἐν], 1 [0: ὁ]; total 7; left none"
+}
+
+test "a sheet takes the greatest limits that C can pass" {
+  course = johannine_course()
+  unlimited = u64.max_value()
+  expect written(course.reading_sheet(2, u32.max_value(), 0, unlimited))
+    == "3 [0: ἀρχή, ἐν, dative], 4 [1: εἰμί, θεός]; total 6; left φῶς 0"
+  expect written(course.reading_sheet(2, 1, unlimited, unlimited))
+    == "none; total 0; left εἰμί 0, θεός 0, φῶς 0, ἀρχή 0, ἐν 0, dative 0"
+  expect written(Course.new().reading_sheet(1, 0, 0, unlimited)) == "none; total 0; left none"
+}

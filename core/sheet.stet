@@ -62,6 +62,24 @@ fn Draft.add(edit self, candidate: Candidate, is_assigned: Bool, catalog: Catalo
   })
 }
 
+// Returns the position of the candidate to add next, or none if none that fits would practise
+// another item. One that's on the sheet already has nothing new, so it's never chosen twice.
+fn Draft.best_addition(self, candidates: [Candidate], max_total_length: u64) -> Size? {
+  var best: Size? = none, best_rank = (0, 0, 0, 0)
+  for at, candidate in candidates {
+    if @total_length + candidate.length > max_total_length { continue }
+    new_count = candidate.items.count(id => not @is_practised[id])
+    rank: (Int, Int, Int, Int) =
+      (-new_count, candidate.footnote_count, candidate.length, candidate.passage)
+    if new_count > 0 and rank < best_rank {
+      best = at
+      best_rank = rank
+    }
+  }
+
+  best
+}
+
 pub fn choose_sheet(
   request: Request,
   passages: [Passage],
@@ -69,8 +87,12 @@ pub fn choose_sheet(
   assignments: Assignments,
   catalog: Catalog,
 ) -> Sheet {
-  draft = assigned_part(request.lesson, passages, plan, assignments, catalog)
+  var draft = assigned_part(request.lesson, passages, plan, assignments, catalog)
   eligible = eligible_candidates(request, passages, plan, assignments)
+  while draft.best_addition(eligible, request.max_total_length) is some(best) {
+    draft.add(eligible[best], is_assigned: false, catalog: catalog)
+  }
+
   unpractised = unpractised_items(draft.is_practised, eligible, plan, request.lesson, catalog)
   Sheet { passages: draft.passages, total_length: draft.total_length, unpractised }
 }
