@@ -2,9 +2,11 @@
 // index, and finds the next word by trying each one. Only the library sees the invisible characters
 // in a step's names, so they mustn't change any answer.
 
+import random
 import ../readiness { BadPassage, Course, NoSuchPassage }
 import ../core/assignments { AssignedReading }
-import ../core/catalog { Kind }
+import ../core/catalog { Item, Kind }
+import ../core/sheet { Request, Sheet, SheetPassage, UnpractisedItem }
 import ../core/tagging { TaggedWord }
 import ./marks { Marks, with_marks }
 
@@ -60,12 +62,15 @@ fn is_same_word(a: ModelWord, b: ModelWord) -> Bool {
   a.form == b.form and Topic.all.all(topic => a.topics.has(topic) == b.topics.has(topic))
 }
 
+fn Model.knows(self, word: ModelWord, lesson: Int) -> Bool {
+  @has_word(word.form, lesson) and word.topics.all(topic => @has_topic(topic, lesson))
+}
+
 fn Model.footnotes(self, passage: ModelPassage, lesson: Int) -> List<Int> {
   var positions = List<Int>()
   for position, word in passage.words {
-    is_known = @has_word(word.form, lesson) and word.topics.all(topic => @has_topic(topic, lesson))
     is_noted = positions.any(earlier => is_same_word(passage.words[earlier], word))
-    if not is_known and not is_noted { positions.push(position) }
+    if not @knows(word, lesson) and not is_noted { positions.push(position) }
   }
 
   positions
@@ -136,6 +141,77 @@ fn Model.assigned_readings(self) -> List<AssignedReading> {
   }
 
   readings
+}
+
+fn Model.items(self, lesson: Int) -> List<Item> {
+  words = Form.all.filter(form => @word_lessons.get(form) is some(some(at)) and at == lesson)
+  topics = Topic.all.filter(topic => @topic_lessons.get(topic) is some(some(at)) and at == lesson)
+  words.map(form => "{form.name}").sorted().map(name => Item { kind: :word, name })
+    + topics.map(topic => "{topic.name}").sorted().map(name => Item { kind: :topic, name })
+}
+
+fn Model.practises(self, number: Int, item: Item, lesson: Int) -> Bool {
+  @passages[number].words.any(word => {
+    has_item = match item.kind {
+      :word => word.form.name == item.name
+      :topic => word.topics.any(topic => topic.name == item.name)
+    }
+
+    has_item and @knows(word, lesson)
+  })
+}
+
+fn Model.length(self, number: Int) -> Int { @passages[number].words.size }
+
+// Returns a passage as it would be if it came next on a sheet.
+fn Model.entry(self, number: Int, sheet: [SheetPassage], lesson: Int) -> SheetPassage {
+  SheetPassage {
+    passage: number,
+    footnote_count: @footnotes(@passages[number], lesson).size,
+    is_assigned: @assignments.any(assigned => assigned.number == number),
+    new_items: @left_by(sheet, lesson).filter(item => @practises(number, item, lesson)),
+  }
+}
+
+fn Model.left_by(self, sheet: [SheetPassage], lesson: Int) -> List<Item> {
+  @items(lesson).filter(item => not sheet.any(entry => @practises(entry.passage, item, lesson)))
+}
+
+fn Model.sheet(self, request: Request) -> Sheet {
+  lesson = request.lesson
+  var sheet = List<SheetPassage>()
+  for reading in @assigned_readings() {
+    if reading.lesson == lesson { sheet.push(@entry(reading.passage, sheet, lesson)) }
+  }
+
+  eligible = @suitable(lesson, request.max_footnotes).map(found => found.0).filter(number => {
+    @assignments.all(assigned => assigned.number != number)
+      and @length(number) >= request.min_length
+  })
+
+  loop {
+    total_length = sheet.sum(entry => @length(entry.passage))
+    var choices = eligible
+      .filter(number => total_length + @length(number) <= request.max_total_length)
+      .map(number => @entry(number, sheet, lesson))
+
+    // Each sort keeps the order of its ties, so the last one matters most.
+    choices.sort_by(entry => entry.passage)
+    choices.sort_by(entry => @length(entry.passage))
+    choices.sort_by(entry => entry.footnote_count)
+    choices.sort_by(entry => -entry.new_items.size)
+    if choices.first() is some(best) and best.new_items.size > 0 {
+      sheet.push(best)
+      continue
+    }
+
+    unpractised = @left_by(sheet, lesson).map(item => {
+      eligible_passages = eligible.count(number => @practises(number, item, lesson))
+      UnpractisedItem { item, eligible_passages }
+    })
+
+    return Sheet { passages: sheet, total_length, unpractised }
+  }
 }
 
 // Adds a passage's words, followed by `ending`.
@@ -238,6 +314,12 @@ fn expect_same_advice(course: Course, model: Model, lesson: Int, allowance: u32)
   expect suggestion == model.next_word(lesson, allowance)
 }
 
+fn expect_same_sheet(course: Course, model: Model, request: Request) {
+  Request { lesson, max_footnotes, min_length, max_total_length } = request
+  expect course.reading_sheet(lesson, max_footnotes, min_length, max_total_length)
+    == model.sheet(request)
+}
+
 test "a course agrees with the model" (steps: Steps) {
   var course = Course.new(), model = Model {}
   for (step, marks) in steps {
@@ -252,5 +334,43 @@ test "a course agrees with the model" (steps: Steps) {
   for lesson in lessons + [0] {
     for number in 0..model.passages.size { expect_same_footnotes(course, model, number, lesson) }
     for allowance in allowances { expect_same_advice(course, model, lesson, allowance) }
+  }
+}
+
+// Random steps seldom make a sheet of several passages. So this course has many short passages, and
+// most of its items are in the sheet's lesson.
+test "a busy lesson's sheets agree with the model" (seed: u64) {
+  var rng = random.new(seed), course = Course.new(), model = Model {}, steps = List<Step>()
+  choices: List<LessonChoice?> = [none, 2, 3, 3, 3, 3, 3, 3, 3, 4]
+  for form in Form.all {
+    steps.push(:move_word(form, choices[rng.below(choices.size)]))
+  }
+
+  for topic in Topic.all {
+    steps.push(:move_topic(topic, choices[rng.below(choices.size)]))
+  }
+
+  for _ in 0..12 {
+    words = List.filled_by(1 + rng.below(4), _ => {
+      topics = List.filled_by(rng.below(3), _ => Topic.all[rng.below(Topic.all.size)])
+      ModelWord { form: Form.all[rng.below(Form.all.size)], topics }
+    })
+
+    steps.push(:add(ModelPassage { words }))
+  }
+
+  for _ in 0..rng.below(4) {
+    steps.push(:assign(rng.below(6), 2 + rng.below(3), rng.below(5)))
+  }
+
+  for step in steps { take_step(edit course, edit model, step, []) }
+
+  for max_total_length in [u64(rng.below(6)), u64(rng.below(16)), u64.max_value()] {
+    expect_same_sheet(course, model, Request {
+      lesson: lessons[3],
+      max_footnotes: u32(rng.below(4)),
+      min_length: u64(rng.below(4)),
+      max_total_length,
+    })
   }
 }
