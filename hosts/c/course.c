@@ -1,7 +1,7 @@
 // A small course program. It keeps the texts and prints them, and asks the library the rest.
 #include "helpers.h"
 
-enum { MAX_WORDS = 8, MAX_TOPICS = 5, MAX_FOOTNOTES = 1 };
+enum { MAX_WORDS = 8, MAX_TOPICS = 5, MAX_FOOTNOTES = 1, MIN_LENGTH = 4, SHEET_LENGTH = 150 };
 
 typedef struct { const char *text, *dictionary_form, *grammar[MAX_TOPICS]; } Word;
 typedef struct { const char *reference; Word words[MAX_WORDS]; } Passage;
@@ -126,6 +126,40 @@ static void print_lesson(const readiness_Course *course, int lesson) {
   readiness_drop_SuggestionOrNone(&next);
 }
 
+static void print_sheet(const readiness_Course *course, int lesson) {
+  readiness_Sheet sheet = readiness_Course_reading_sheet(course, lesson, MAX_FOOTNOTES, MIN_LENGTH, SHEET_LENGTH);
+  printf("\nThe sheet for lesson %d, with %lld words:\n", lesson, (long long)sheet.total_length);
+  for (size_t i = 0; i < sheet.passages.size; i++) {
+    const readiness_SheetPassage *entry = &sheet.passages.data[i];
+    print_passage(course, entry->passage, lesson);
+    printf("    %s", entry->is_assigned ? "Assigned" : "Suggested");
+    for (size_t j = 0; j < entry->new_items.size; j++) {
+      printf(j == 0 ? ", and practises " : ", ");
+      print_text(entry->new_items.data[j].name);
+    }
+    putchar('\n');
+  }
+
+  for (size_t i = 0; i < sheet.unpractised.size; i++) {
+    const readiness_UnpractisedItem *left = &sheet.unpractised.data[i];
+    printf("  Not practised: ");
+    print_text(left->item.name);
+    printf(", which %lld eligible passages would practise\n", (long long)left->eligible_passages);
+  }
+  readiness_drop_Sheet(&sheet);
+}
+
+static void print_assignments(const readiness_Course *course) {
+  readiness_AssignedReadingList list = readiness_Course_assigned_readings(course);
+  for (size_t i = 0; i < list.size; i++) {
+    const readiness_AssignedReading *reading = &list.data[i];
+    printf("  %-12s lesson %lld, footnotes %lld, %s its allowance\n", passages[reading->passage].reference,
+           (long long)reading->lesson, (long long)reading->footnote_count,
+           reading->is_within_allowance ? "within" : "over");
+  }
+  readiness_drop_AssignedReadingList(&list);
+}
+
 int main(void) {
   readiness_Course course;
   readiness_Course_new(&course);
@@ -140,6 +174,15 @@ int main(void) {
   puts("\nWith the imperfect moved to lesson 2:");
   teach(&course, (Teaching){2, readiness_Kind_topic, "imperfect"});
   print_first_lessons(&course);
+
+  puts("\nAssigned:");
+  EXPECT(readiness_Course_assign(&course, 2, 2, 0).kind == readiness_IntOrNoSuchPassage_ok);
+  print_assignments(&course);
+  print_sheet(&course, 2);
+
+  puts("\nAssigned, with ἀγάπη moved to lesson 3:");
+  teach(&course, (Teaching){3, readiness_Kind_word, "ἀγάπη"});
+  print_assignments(&course);
 
   readiness_drop_Course(&course);
 }

@@ -20,3 +20,16 @@ With the imperfect moved to lesson 2:
   John 1:1c    lesson 2
   1 John 4:8b  lesson 2
   John 11:25a  not in any lesson yet
+
+Assigned:
+  1 John 4:8b  lesson 2, footnotes 0, within its allowance
+
+The sheet for lesson 2, with 9 words:
+  1 John 4:8b  ὁ θεὸς ἀγάπη ἐστίν
+    Assigned, and practises ἀγάπη
+  John 1:1c    καὶ θεὸς ἦν ὁ λόγος
+    Suggested, and practises καί, λόγος, imperfect
+  Not practised: ἐγώ, which 0 eligible passages would practise
+
+Assigned, with ἀγάπη moved to lesson 3:
+  1 John 4:8b  lesson 2, footnotes 1, over its allowance

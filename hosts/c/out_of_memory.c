@@ -96,6 +96,30 @@ static void unassign(readiness_Course *course) {
   EXPECT(readiness_Course_unassign(course, 0).kind == readiness_NothingOrNoSuchPassage_ok);
 }
 
+// Lesson 2 gets an assigned passage, one for the library to add, and a word that's in neither.
+static void plan_a_lesson(readiness_Course *course) {
+  const char *names[] = {"ἀμήν", "ναί", "φῶς"};
+  for (size_t i = 0; i < COUNT(names); i++) {
+    EXPECT(readiness_Course_teach(course, readiness_Kind_word, bytes(names[i]), 2).kind == readiness_IntOrBadName_ok);
+  }
+
+  // Their three footnotes in lesson 1 leave the other calls' answers as they were.
+  for (size_t i = 0; i < 2; i++) {
+    readiness_TaggedWord words[] = {
+      {.dictionary_form = bytes(names[i])}, {.dictionary_form = bytes("ὁ")}, {.dictionary_form = bytes("ἐν")},
+    };
+    readiness_TaggedWordSlice passage = {words, COUNT(words)};
+    EXPECT(readiness_Course_add_passage(course, passage).kind == readiness_IntOrBadPassage_ok);
+  }
+  EXPECT(readiness_Course_assign(course, 1, 2, 2).kind == readiness_IntOrNoSuchPassage_ok);
+}
+
+static void reading_sheet(readiness_Course *course) {
+  readiness_Sheet sheet = readiness_Course_reading_sheet(course, 2, 2, 0, 100);
+  EXPECT(sheet.passages.size == 2 && sheet.total_length == 6 && sheet.unpractised.size == 1);
+  readiness_drop_Sheet(&sheet);
+}
+
 // If there's a `prepare`, it runs first, with no limit on memory.
 typedef struct {
   void (*run)(readiness_Course *);
@@ -140,9 +164,9 @@ int main(void) {
   readiness_use_allocator(&allocator);
 
   Call calls[] = {
-    {add_passage, true, NULL}, {teach, true, NULL},              {unteach, true, NULL},
-    {footnotes, false, NULL},  {suitable_passages, false, NULL}, {next_word, false, NULL},
-    {assign, true, NULL},      {assigned_readings, false, assign},
+    {add_passage, true, NULL}, {teach, true, NULL},                {unteach, true, NULL},
+    {footnotes, false, NULL},  {suitable_passages, false, NULL},   {next_word, false, NULL},
+    {assign, true, NULL},      {assigned_readings, false, assign}, {reading_sheet, false, plan_a_lesson},
   };
 
   for (size_t i = 0; i < COUNT(calls); i++) {

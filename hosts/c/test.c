@@ -120,6 +120,31 @@ static void assignments_follow_the_plan(readiness_Course *course) {
   readiness_drop_AssignedReadingList(&list);
 }
 
+static bool is_item(readiness_Item item, readiness_Kind kind, const char *name) {
+  return item.kind == kind && is_text(item.name, name);
+}
+
+static void a_sheet_reports_each_item(readiness_Course *course) {
+  teach(course, readiness_Kind_word, "λόγος", 1);
+  teach(course, readiness_Kind_word, "φῶς", 1);
+  teach(course, readiness_Kind_topic, "genitive", 1);
+  readiness_Sheet sheet = readiness_Course_reading_sheet(course, 1, 2, 4, -1);
+  EXPECT(sheet.passages.size == 1 && sheet.total_length == 4 && sheet.unpractised.size == 1);
+
+  const readiness_SheetPassage *entry = &sheet.passages.data[0];
+  EXPECT(entry->passage == 0 && entry->footnote_count == 2 && !entry->is_assigned && entry->new_items.size == 2);
+  EXPECT(is_item(entry->new_items.data[0], readiness_Kind_word, "λόγος"));
+  EXPECT(is_item(entry->new_items.data[1], readiness_Kind_topic, "genitive"));
+  EXPECT(is_item(sheet.unpractised.data[0].item, readiness_Kind_word, "φῶς"));
+  EXPECT(sheet.unpractised.data[0].eligible_passages == 0);
+  readiness_drop_Sheet(&sheet);
+
+  sheet = readiness_Course_reading_sheet(course, 1, 2, 0, 3);
+  EXPECT(sheet.passages.size == 0 && sheet.total_length == 0 && sheet.unpractised.size == 3);
+  EXPECT(sheet.unpractised.data[0].eligible_passages == 1);
+  readiness_drop_Sheet(&sheet);
+}
+
 static void names_are_copied(readiness_Course *course) {
   char buffer[] = "ἀμήν";
   readiness_TaggedWord word = {.dictionary_form = bytes(buffer), .grammar = {NULL, 0}};
@@ -193,6 +218,10 @@ static void *read_everything(void *shared) {
     readiness_AssignedReadingList list = readiness_Course_assigned_readings(course);
     EXPECT(list.size == 1 && list.data[0].is_within_allowance);
     readiness_drop_AssignedReadingList(&list);
+
+    readiness_Sheet sheet = readiness_Course_reading_sheet(course, 2, 0, 0, 100);
+    EXPECT(sheet.passages.size == 1 && sheet.passages.data[0].is_assigned && sheet.unpractised.size == 0);
+    readiness_drop_Sheet(&sheet);
   }
   return NULL;
 }
@@ -243,6 +272,7 @@ int main(void) {
     a_passage_suits_a_large_enough_allowance,
     words_are_suggested_until_all_are_taught,
     assignments_follow_the_plan,
+    a_sheet_reports_each_item,
     names_are_copied,
     invisible_characters_are_ignored,
     bad_input_is_refused_without_stopping,
