@@ -12,13 +12,14 @@ pub spec fn practises(passage: Passage, item: ItemId, plan: Plan, lesson: Lesson
 
 // Returns each item once.
 pub fn practised_items(passage: Passage, plan: Plan, lesson: Lesson) -> List<ItemId> {
-  var in_known_words = Set<ItemId>()
+  var practised = Set<ItemId>()
   for word in passage.words {
-    if word.is_known(plan, lesson) {
-      in_known_words.add(word.dictionary_form)
-      in_known_words.extend(word.grammar)
+    if not word.is_known(plan, lesson) { continue }
+    if plan.lesson_of(word.dictionary_form) == lesson { practised.add(word.dictionary_form) }
+    for topic in word.grammar {
+      if plan.lesson_of(topic) == lesson { practised.add(topic) }
     }
   }
 
-  passage.needs.filter(item => plan.lesson_of(item) == lesson and in_known_words.has(item))
+  practised.keys()
 }

@@ -62,22 +62,16 @@ fn Draft.add(edit self, candidate: Candidate, is_assigned: Bool, catalog: Catalo
   })
 }
 
-// Returns the position of the candidate to add next, or none if none that fits would practise
-// another item. One that's on the sheet already has nothing new, so it's never chosen twice.
-fn Draft.best_addition(self, candidates: [Candidate], max_total_length: u64) -> Size? {
-  var best: Size? = none, best_rank = (0, 0, 0, 0)
-  for at, candidate in candidates {
-    if @total_length + candidate.length > max_total_length { continue }
-    new_count = candidate.items.count(id => not @is_practised[id])
-    rank: (Int, Int, Int, Int) =
-      (-new_count, candidate.footnote_count, candidate.length, candidate.passage)
-    if new_count > 0 and rank < best_rank {
-      best = at
-      best_rank = rank
-    }
-  }
+// Says whether a candidate fits, and would practise another item.
+fn Draft.can_add(self, candidate: Candidate, max_total_length: u64) -> Bool {
+  @total_length + candidate.length <= max_total_length
+    and candidate.items.any(id => not @is_practised[id])
+}
 
-  best
+// The candidate with the lowest rank is added first.
+fn Draft.rank(self, candidate: Candidate) -> (Int, Int, Int, Int) {
+  new_count = candidate.items.count(id => not @is_practised[id])
+  (-new_count, candidate.footnote_count, candidate.length, candidate.passage)
 }
 
 pub fn choose_sheet(
@@ -88,12 +82,16 @@ pub fn choose_sheet(
   catalog: Catalog,
 ) -> Sheet {
   var draft = assigned_part(request.lesson, passages, plan, assignments, catalog)
-  eligible = eligible_candidates(request, passages, plan, assignments)
-  while draft.best_addition(eligible, request.max_total_length) is some(best) {
-    draft.add(eligible[best], is_assigned: false, catalog: catalog)
+  var candidates = eligible_candidates(request, passages, plan, assignments)
+  counts = count_by_item(candidates, catalog.items.size)
+  loop {
+    // A sheet only grows, so a candidate that can't be added now never can.
+    candidates.retain(candidate => draft.can_add(candidate, request.max_total_length))
+    best = candidates.min_by(candidate => draft.rank(candidate)) else break
+    draft.add(best, is_assigned: false, catalog: catalog)
   }
 
-  unpractised = unpractised_items(draft.is_practised, eligible, plan, request.lesson, catalog)
+  unpractised = unpractised_items(draft.is_practised, counts, plan, request.lesson, catalog)
   Sheet { passages: draft.passages, total_length: draft.total_length, unpractised }
 }
 
@@ -137,7 +135,7 @@ fn eligible_candidates(
 
 fn unpractised_items(
   is_practised: [Bool],
-  eligible: [Candidate],
+  counts: [Size],
   plan: Plan,
   lesson: Lesson,
   catalog: Catalog,
@@ -147,7 +145,6 @@ fn unpractised_items(
     if plan.lesson_of(id) == lesson and not is_done { left.push(id) }
   }
 
-  counts = count_by_item(eligible, catalog.items.size)
   catalog.in_name_order(left).map(id => {
     UnpractisedItem { item: catalog.items[id], eligible_passages: counts[id] }
   })

@@ -24,7 +24,8 @@ dist/course > dist/course.out
 diff hosts/c/course.expected dist/course.out
 
 # These are about the size of the New Testament and the Septuagint together, in verses, and of the
-# New Testament as one passage.
+# New Testament in verses and as one passage.
 compile scale
 dist/scale 750000 20 17000
+dist/scale 138000 17 5400
 dist/scale 138000 138000 5400

@@ -1,10 +1,11 @@
 // Times the library on a made-up corpus, and checks its answers against the corpus's own arrays.
-// Usage: scale WORDS WORDS_PER_PASSAGE DICTIONARY_FORMS
+// Usage: scale WORDS WORDS_PER_PASSAGE DICTIONARY_FORMS, with at least 1,000 dictionary forms.
 #include <time.h>
 #include "helpers.h"
 
 // Each word has one topic from each category, as it might have a case, a number and a gender.
 enum { CATEGORIES = 4, CHOICES = 10, TOPICS = CATEGORIES * CHOICES, WORDS_PER_LESSON = 20 };
+enum { NEW_TESTAMENT_WORDS = 138000 };
 
 typedef struct { int form, topics[CATEGORIES]; } Word;
 
@@ -92,12 +93,61 @@ static size_t count_suitable(const readiness_Course *course, int lesson, uint32_
   return count;
 }
 
-// Prints the processor time since the last call.
-static void lap(const char *what) {
+// Prints the processor time since the last call, and returns it in milliseconds.
+static double lap(const char *what) {
   static clock_t last;
   clock_t now = clock();
-  printf("%9.1f ms  %s\n", (now - last) * 1000.0 / CLOCKS_PER_SEC, what);
+  double ms = (now - last) * 1000.0 / CLOCKS_PER_SEC;
+  printf("%9.1f ms  %s\n", ms, what);
   last = now;
+  return ms;
+}
+
+// Asks for a sheet with no limits, so that every unassigned passage is eligible. At the size of the
+// New Testament, it has to come within `limit_ms`.
+static void time_sheet(const readiness_Course *course, const Corpus *corpus, int lesson, size_t item_count,
+                       double limit_ms, const char *what) {
+  readiness_Sheet sheet = readiness_Course_reading_sheet(course, lesson, UINT32_MAX, 0, UINT64_MAX);
+  double ms = lap(what);
+  if (corpus->passage_count * corpus->passage_size <= NEW_TESTAMENT_WORDS) EXPECT(ms < limit_ms);
+
+  size_t reported = sheet.unpractised.size;
+  for (size_t i = 0; i < sheet.passages.size; i++) reported += sheet.passages.data[i].new_items.size;
+  EXPECT(reported == item_count);
+  EXPECT(sheet.total_length == (int64_t)sheet.passages.size * corpus->passage_size);
+  for (size_t i = 0; i < sheet.unpractised.size; i++) EXPECT(sheet.unpractised.data[i].eligible_passages == 0);
+  readiness_drop_Sheet(&sheet);
+}
+
+// Each sheet is for a new last lesson, at which every word is known.
+static void time_sheets(readiness_Course *course, Corpus *corpus) {
+  int lesson = corpus->form_count;
+  for (int i = 0; i < 20; i++) teach_form(course, corpus, 100 + i, lesson);
+  lap("put 20 words in a lesson");
+  time_sheet(course, corpus, lesson, 20, 100, "choose their sheet");
+
+  lesson++;
+  for (int i = 1; i <= 1000; i++) teach_form(course, corpus, corpus->form_count - i, lesson);
+  lap("put the 1,000 rarest words in a lesson");
+  time_sheet(course, corpus, lesson, 1000, 2000, "choose their sheet");
+
+  lesson++;
+  for (int i = 0; i < TOPICS; i++) teach_topic(course, corpus, i, lesson);
+  for (int i = 0; i < 1000 - TOPICS; i++) teach_form(course, corpus, i, lesson);
+  lap("put the 1,000 commonest items in a lesson");
+  time_sheet(course, corpus, lesson, 1000, 2000, "choose their sheet");
+
+  for (int i = corpus->passage_count - 1; i >= 0; i--) {
+    EXPECT(readiness_Course_assign(course, i, lesson, 0).kind == readiness_IntOrNoSuchPassage_ok);
+  }
+  lap("assign every passage to that lesson");
+  time_sheet(course, corpus, lesson, 1000, 2000, "choose its sheet again");
+
+  readiness_AssignedReadingList list = readiness_Course_assigned_readings(course);
+  lap("list the assignments");
+  EXPECT(list.size == (size_t)corpus->passage_count);
+  for (size_t i = 0; i < list.size; i++) EXPECT(list.data[i].passage == (int64_t)i && list.data[i].is_within_allowance);
+  readiness_drop_AssignedReadingList(&list);
 }
 
 int main(int argc, char **argv) {
@@ -136,6 +186,9 @@ int main(int argc, char **argv) {
   readiness_Bytes name = {(const uint8_t *)next.value.dictionary_form.data, next.value.dictionary_form.size};
   EXPECT(readiness_Course_teach(&course, readiness_Kind_word, name, lesson).kind == readiness_IntOrBadName_ok);
   EXPECT(count_suitable(&course, lesson, 2) == suitable + next.value.gain.passages_opened);
+  lap("check the answers");
+
+  time_sheets(&course, &corpus);
 
   readiness_drop_SuggestionOrNone(&next);
   readiness_drop_Course(&course);
