@@ -1,5 +1,6 @@
-// What a teacher can count on when she compares her course before and after a move. `teach` claims
-// `is_move`, so these hold of each call that it accepts.
+// What a teacher can count on when she compares her course before and after a change. `teach`
+// claims `is_move`, and `assign` and `unassign` claim `is_reassignment`, so these hold of each call
+// that they accept.
 
 part of readiness
 
@@ -57,4 +58,26 @@ pub proof fn earlier_never_takes_a_word_away(
     after.index.plan.lesson_of(id) == after.lesson_of(before.catalog.items[id])
       and before.index.plan.lesson_of(id) == before.lesson_of(before.catalog.items[id])
   }
+}
+
+// **Rule 13.** Assigning and unassigning change no first lesson, footnote, suitable passage or next
+// word.
+pub proof fn assigning_changes_no_other_answer(
+  before: Course,
+  after: Course,
+  passage: PassageNumber,
+  assignment: Assignment?,
+  lesson: Lesson,
+  max_footnotes: u32,
+) {
+  require is_reassignment(before, after, passage, assignment)
+
+  claim every number in 0..before.index.passages.size {
+    after.first_lesson(number) == before.first_lesson(number)
+      and after.footnotes(number, lesson) == before.footnotes(number, lesson)
+  }
+
+  claim after.suitable_passages(lesson, max_footnotes)
+    == before.suitable_passages(lesson, max_footnotes)
+  claim after.next_word(lesson, max_footnotes) == before.next_word(lesson, max_footnotes)
 }

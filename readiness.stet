@@ -9,7 +9,9 @@ must only panic explicitly
 import ./core/advice {
   Gain, counts_of, footnotes_with, is_new_in, knows_with, most_useful_word, opened_by, usefulness,
 }
-import ./core/assignments { AssignedReading, Assignment, Assignments, assigned_readings }
+import ./core/assignments {
+  AssignedReading, Assignment, Assignments, are_assigned, assigned_readings,
+}
 import ./core/catalog { BadName, Catalog, Item, Kind, problem_with, read_item }
 import ./core/index { Index, PassageNumber, is_first_lesson, is_no_later }
 import ./core/passage { Passage, Word, are_footnotes, has_tag, knows }
@@ -82,6 +84,7 @@ spec fn Course.passages_with(self, item: Item) -> Int {
 export fn Course.new() -> Course {
   claim never panics
   claim result.index.passages.is_empty() and every item: Item { result.lesson_of(item) is none }
+  claim result.assignments.is_empty()
 
   Course { catalog: Catalog.new(), index: Index.new(), assignments: Map() }
 }
@@ -93,6 +96,7 @@ export fn Course.add_passage(edit self, words: [TaggedWord]) -> PassageNumber fa
   claim if fails { identical(self, old self) }
   claim every item: Item { @lesson_of(item) == (old self).lesson_of(item) }
   claim (old @catalog.items).is_prefix_of(@catalog.items)
+  claim identical(@assignments, old @assignments)
   claim if succeeds {
     result == (old @index.passages).size
       and @index.passages.size == result + 1
@@ -157,6 +161,7 @@ export fn Course.teach(edit self, kind: Kind, name: [u8], lesson: Lesson) -> Siz
   claim if fails { identical(self, old self) }
   claim if read_item(kind, name) returns item { succeeds and is_move(old self, self, item, lesson) }
   claim if read_item(kind, name) returns item { succeeds and result == @passages_with(item) }
+  claim identical(@assignments, old @assignments)
 
   // Moving an item earlier never makes any passage become readable later.
   claim if read_item(kind, name) returns item {
@@ -181,6 +186,7 @@ export fn Course.unteach(edit self, kind: Kind, name: [u8]) -> Size fails BadNam
   claim if fails { identical(self, old self) }
   claim if read_item(kind, name) returns item { succeeds and is_move(old self, self, item, none) }
   claim if read_item(kind, name) returns item { succeeds and result == @passages_with(item) }
+  claim identical(@assignments, old @assignments)
 
   id = @catalog.find(read_item(kind, name)) else return 0
   @index.move(id, none)
@@ -331,6 +337,14 @@ export fn Course.next_word(self, lesson: Lesson, max_footnotes: u32) -> Suggesti
 // allowed.
 export fn Course.assign(edit self, passage: Int, lesson: Lesson, max_footnotes: u32) -> Size
     fails NoSuchPassage {
+  claim never panics
+  claim succeeds == (0 <= passage < @index.passages.size)
+  claim if fails refusal { refusal.number == passage and identical(self, old self) }
+  claim if succeeds {
+    is_reassignment(old self, self, passage, Assignment { lesson, max_footnotes })
+      and result == @index.passages[passage].count_footnotes(@index.plan, lesson)
+  }
+
   found = @index.passages.get(passage) else fail NoSuchPassage { number: passage }
   @assignments[passage] = Assignment { lesson, max_footnotes }
   found.count_footnotes(@index.plan, lesson)
@@ -338,13 +352,36 @@ export fn Course.assign(edit self, passage: Int, lesson: Lesson, max_footnotes: 
 
 // Takes a passage out of its lesson, if it's assigned to one.
 export fn Course.unassign(edit self, passage: Int) fails NoSuchPassage {
+  claim never panics
+  claim succeeds == (0 <= passage < @index.passages.size)
+  claim if fails refusal { refusal.number == passage and identical(self, old self) }
+  claim if succeeds { is_reassignment(old self, self, passage, none) }
+
   if not (0 <= passage < @index.passages.size) { fail NoSuchPassage { number: passage } }
   @assignments.swap_remove(passage)
+}
+
+// Says that one passage got this assignment, or none, and that nothing else in the course changed.
+spec fn is_reassignment(
+  before: Course,
+  after: Course,
+  passage: PassageNumber,
+  assignment: Assignment?,
+) -> Bool {
+  after.assignments.get(passage) == assignment
+    and (every other: PassageNumber {
+      other == passage or after.assignments.get(other) == before.assignments.get(other)
+    })
+    and identical(after.index, before.index)
+    and identical(after.catalog, before.catalog)
 }
 
 // Returns every assigned passage, by lesson and then by number, with the footnotes that it needs as
 // the lessons stand now.
 export fn Course.assigned_readings(self) -> List<AssignedReading> {
+  claim never panics
+  claim are_assigned(result, @assignments, @index.passages, @index.plan)
+
   assigned_readings(@assignments, @index.passages, @index.plan)
 }
 

@@ -19,6 +19,38 @@ pub data AssignedReading {
   is_within_allowance: Bool,
 }
 
+// Says whether a reading is an assignment as it was made, with the footnotes that it needs now.
+pub spec fn is_current(
+  reading: AssignedReading,
+  assignments: Assignments,
+  passages: [Passage],
+  plan: Plan,
+) -> Bool {
+  reading.passage < passages.size
+    and assignments.get(reading.passage)
+      == Assignment { lesson: reading.lesson, max_footnotes: reading.max_footnotes }
+    and reading.footnote_count == passages[reading.passage].count_footnotes(plan, reading.lesson)
+    and reading.is_within_allowance == (reading.footnote_count <= reading.max_footnotes)
+}
+
+// **Rule 13.** The list has every assignment once, in order, and is never out of date.
+pub spec fn are_assigned(
+  readings: [AssignedReading],
+  assignments: Assignments,
+  passages: [Passage],
+  plan: Plan,
+) -> Bool {
+  (every reading in readings { is_current(reading, assignments, passages, plan) })
+    and (every number, _ in assignments {
+      any reading in readings { reading.passage == number }
+    })
+    and every i in 0..readings.size {
+      every j in 0..i {
+        (readings[j].lesson, readings[j].passage) < (readings[i].lesson, readings[i].passage)
+      }
+    }
+}
+
 // Returns the readings by lesson, and then by passage number.
 pub fn assigned_readings(
   assignments: Assignments,
@@ -26,6 +58,8 @@ pub fn assigned_readings(
   plan: Plan,
 ) -> List<AssignedReading> {
   proved require every number, _ in assignments { number < passages.size }
+
+  claim are_assigned(result, assignments, passages, plan)
 
   var readings = List<AssignedReading>()
   for passage, assignment in assignments {
