@@ -19,7 +19,8 @@ import ./core/plan { ItemId, Lesson, is_reached }
 import ./core/readings {
   Reading, are_easiest_first, are_suitable, count_suitable, suitable_passages,
 }
-import ./core/sheet { Request, Sheet, choose_sheet }
+import ./core/setting { Request, Setting }
+import ./core/sheet { Sheet, choose_sheet }
 import ./core/tagging {
   NamedWord, TaggedWord, has_problem, is_read_from, is_tagged_as, is_well_tagged, number_words,
   read_word,
@@ -400,6 +401,15 @@ export fn Course.reading_sheet(
   min_length: u64,
   max_total_length: u64,
 ) -> Sheet {
-  request = Request { lesson, max_footnotes, min_length, max_total_length }
-  choose_sheet(request, @index.passages, @index.plan, @assignments, @catalog)
+  choose_sheet(@setting(Request { lesson, max_footnotes, min_length, max_total_length }))
+}
+
+fn Course.setting(self, request: Request) -> Setting {
+  Setting {
+    request,
+    passages: @index.passages,
+    plan: @index.plan,
+    assignments: @assignments,
+    catalog: @catalog,
+  }
 }

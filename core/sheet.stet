@@ -1,14 +1,9 @@
 // Chooses the passages for a lesson's reading sheet, and says which of its items they practise.
 
-import ./assignments { Assignments }
-import ./catalog { Catalog, Item }
+import ./catalog { Item }
 import ./index { PassageNumber }
-import ./passage { Passage }
-import ./plan { ItemId, Lesson, Plan }
-import ./practice { practised_items }
-
-// What the teacher asks for. A length counts all of a passage's words, repeats too.
-pub data Request { lesson: Lesson, max_footnotes: u32, min_length: u64, max_total_length: u64 }
+import ./plan { ItemId }
+import ./setting { Candidate, Setting, count_by_item }
 
 pub data SheetPassage {
   passage: PassageNumber,
@@ -34,22 +29,10 @@ pub data Sheet {
   unpractised: List<UnpractisedItem>,
 }
 
-// A passage as it stands at the sheet's lesson, with the items that it practises there.
-data Candidate { passage: PassageNumber, footnote_count: Size, length: Size, items: List<ItemId> }
-
-fn Candidate.new(number: PassageNumber, passage: Passage, plan: Plan, lesson: Lesson) -> Candidate {
-  Candidate {
-    passage: number,
-    footnote_count: passage.count_footnotes(plan, lesson),
-    length: passage.words.size,
-    items: practised_items(passage, plan, lesson),
-  }
-}
-
 // A sheet so far. `is_practised` has a place for each item in the catalog.
 data Draft { passages: List<SheetPassage>, total_length: Size, is_practised: List<Bool> }
 
-fn Draft.add(edit self, candidate: Candidate, is_assigned: Bool, catalog: Catalog) {
+fn Draft.add(edit self, candidate: Candidate, setting: Setting) {
   new_ids = candidate.items.filter(id => not @is_practised[id])
   for id in new_ids { @is_practised[id] = true }
   @total_length = Size.of(@total_length + candidate.length)
@@ -57,14 +40,14 @@ fn Draft.add(edit self, candidate: Candidate, is_assigned: Bool, catalog: Catalo
   @passages.push(SheetPassage {
     passage: candidate.passage,
     footnote_count: candidate.footnote_count,
-    is_assigned,
-    new_items: catalog.in_name_order(new_ids).map(id => catalog.items[id]),
+    is_assigned: setting.assignments.has(candidate.passage),
+    new_items: setting.catalog.in_name_order(new_ids).map(id => setting.catalog.items[id]),
   })
 }
 
 // Says whether a candidate fits, and would practise another item.
-fn Draft.can_add(self, candidate: Candidate, max_total_length: u64) -> Bool {
-  @total_length + candidate.length <= max_total_length
+fn Draft.can_add(self, candidate: Candidate, setting: Setting) -> Bool {
+  @total_length + candidate.length <= setting.request.max_total_length
     and candidate.items.any(id => not @is_practised[id])
 }
 
@@ -74,88 +57,42 @@ fn Draft.rank(self, candidate: Candidate) -> (Int, Int, Int, Int) {
   (-new_count, candidate.footnote_count, candidate.length, candidate.passage)
 }
 
-pub fn choose_sheet(
-  request: Request,
-  passages: [Passage],
-  plan: Plan,
-  assignments: Assignments,
-  catalog: Catalog,
-) -> Sheet {
-  var draft = assigned_part(request.lesson, passages, plan, assignments, catalog)
-  var candidates = eligible_candidates(request, passages, plan, assignments)
-  counts = count_by_item(candidates, catalog.items.size)
+pub fn choose_sheet(setting: Setting) -> Sheet {
+  var draft = assigned_part(setting), candidates = setting.eligible_candidates()
+  counts = count_by_item(candidates, setting.catalog.items.size)
   loop {
     // A sheet only grows, so a candidate that can't be added now never can.
-    candidates.retain(candidate => draft.can_add(candidate, request.max_total_length))
+    candidates.retain(candidate => draft.can_add(candidate, setting))
     best = candidates.min_by(candidate => draft.rank(candidate)) else break
-    draft.add(best, is_assigned: false, catalog: catalog)
+    draft.add(best, setting)
   }
 
-  unpractised = unpractised_items(draft.is_practised, counts, plan, request.lesson, catalog)
+  unpractised = draft.unpractised(counts, setting)
   Sheet { passages: draft.passages, total_length: draft.total_length, unpractised }
 }
 
 // A sheet starts with the passages that are assigned to its lesson, whatever their footnotes or
 // length.
-fn assigned_part(
-  lesson: Lesson,
-  passages: [Passage],
-  plan: Plan,
-  assignments: Assignments,
-  catalog: Catalog,
-) -> Draft {
-  is_practised = List.filled(catalog.items.size, false)
+fn assigned_part(setting: Setting) -> Draft {
+  is_practised = List.filled(setting.catalog.items.size, false)
   var draft = Draft { passages: [], total_length: 0, is_practised }
-  for number, passage in passages {
-    if assignments.get(number)?.lesson == lesson {
-      draft.add(Candidate(number, passage, plan, lesson), is_assigned: true, catalog: catalog)
+  for number in 0..setting.passages.size {
+    if setting.assignments.get(number)?.lesson == setting.request.lesson {
+      draft.add(setting.candidate(number), setting)
     }
   }
 
   draft
 }
 
-fn eligible_candidates(
-  request: Request,
-  passages: [Passage],
-  plan: Plan,
-  assignments: Assignments,
-) -> List<Candidate> {
-  var eligible = List<Candidate>()
-  for number, passage in passages {
-    if not assignments.has(number)
-        and passage.words.size >= request.min_length
-        and passage.count_footnotes(plan, request.lesson) <= request.max_footnotes {
-      eligible.push(Candidate(number, passage, plan, request.lesson))
-    }
-  }
-
-  eligible
-}
-
-fn unpractised_items(
-  is_practised: [Bool],
-  counts: [Size],
-  plan: Plan,
-  lesson: Lesson,
-  catalog: Catalog,
-) -> List<UnpractisedItem> {
+// `counts` says how many eligible passages practise each item.
+fn Draft.unpractised(self, counts: [Size], setting: Setting) -> List<UnpractisedItem> {
   var left = List<ItemId>()
-  for id, is_done in is_practised {
-    if plan.lesson_of(id) == lesson and not is_done { left.push(id) }
+  for id, is_done in @is_practised {
+    if setting.plan.lesson_of(id) == setting.request.lesson and not is_done { left.push(id) }
   }
 
-  catalog.in_name_order(left).map(id => {
-    UnpractisedItem { item: catalog.items[id], eligible_passages: counts[id] }
+  setting.catalog.in_name_order(left).map(id => {
+    UnpractisedItem { item: setting.catalog.items[id], eligible_passages: counts[id] }
   })
-}
-
-// Returns how many of the candidates practise each item.
-fn count_by_item(candidates: [Candidate], item_count: Size) -> List<Size> {
-  var counts: List<Size> = List.filled(item_count, 0)
-  for candidate in candidates {
-    for id in candidate.items { counts[id] += 1 }
-  }
-
-  counts
 }

@@ -6,7 +6,8 @@ import random
 import ../readiness { BadPassage, Course, NoSuchPassage }
 import ../core/assignments { AssignedReading }
 import ../core/catalog { Item, Kind }
-import ../core/sheet { Request, Sheet, SheetPassage, UnpractisedItem }
+import ../core/setting { Request }
+import ../core/sheet { Sheet, SheetPassage, UnpractisedItem }
 import ../core/tagging { TaggedWord }
 import ./marks { Marks, with_marks }
 
