@@ -1,6 +1,7 @@
 // Gives a number to each dictionary form and grammar topic, so that the index never compares text.
 
 import unicode
+import ./passage { has_no_repeats }
 import ./plan { ItemId }
 import ./visible {
   is_ignored, may_have_invisibles, visible_bytes, visible_chars, without_invisibles,
@@ -109,7 +110,19 @@ pub fn Catalog.find_or_add(edit self, item: Item) -> ItemId {
   id
 }
 
-// Puts words before topics, each sorted by their bytes.
+// Words come before topics, and each are sorted by their bytes. No item comes before itself.
+pub spec fn comes_before(a: Item, b: Item) -> Bool {
+  if a.kind == b.kind { a.name < b.name } else { a.kind == :word }
+}
+
 pub fn Catalog.in_name_order(self, ids: [ItemId]) -> List<ItemId> {
+  proved require every id in ids { id < @items.size }
+  proved require has_no_repeats(ids)
+
+  claim every id: ItemId { result.has(id) == ids.has(id) }
+  claim every i in 0..result.size {
+    every j in 0..i { comes_before(@items[result[j]], @items[result[i]]) }
+  }
+
   ids.sorted_by(id => (@items[id].kind == :topic, @items[id].name[..]))
 }

@@ -1,6 +1,6 @@
 // Finds which of a lesson's items a passage practises.
 
-import ./passage { Passage, has_tag, knows }
+import ./passage { Passage, has_no_repeats, has_tag, knows }
 import ./plan { ItemId, Lesson, Plan }
 
 // A lesson's items are those that are in exactly that lesson. A word that needs a footnote
@@ -10,13 +10,28 @@ pub spec fn practises(passage: Passage, item: ItemId, plan: Plan, lesson: Lesson
     and any word in passage.words { has_tag(word, item) and knows(plan, lesson, word) }
 }
 
-// Returns each item once.
 pub fn practised_items(passage: Passage, plan: Plan, lesson: Lesson) -> List<ItemId> {
+  claim every item: ItemId { result.has(item) == practises(passage, item, plan, lesson) }
+  claim has_no_repeats(result)
+
   var practised = Set<ItemId>()
-  for word in passage.words {
+  for position, word in passage.words {
+    invariant every item: ItemId {
+      practised.has(item)
+        == (plan.lesson_of(item) == lesson and any done in passage.words[..position] {
+          has_tag(done, item) and knows(plan, lesson, done)
+        })
+    }
+
     if not word.is_known(plan, lesson) { continue }
     if plan.lesson_of(word.dictionary_form) == lesson { practised.add(word.dictionary_form) }
-    for topic in word.grammar {
+    spec before = practised
+    for at, topic in word.grammar {
+      invariant every item: ItemId {
+        practised.has(item)
+          == (before.has(item) or (plan.lesson_of(item) == lesson and word.grammar[..at].has(item)))
+      }
+
       if plan.lesson_of(topic) == lesson { practised.add(topic) }
     }
   }
