@@ -119,6 +119,7 @@ pub fn Catalog.in_name_order(self, ids: [ItemId]) -> List<ItemId> {
   proved require every id in ids { id < @items.size }
   proved require has_no_repeats(ids)
 
+  claim every id in result { id < @items.size }
   claim every id: ItemId { result.has(id) == ids.has(id) }
   claim every i in 0..result.size {
     every j in 0..i { comes_before(@items[result[j]], @items[result[i]]) }

@@ -1,7 +1,10 @@
 // Chooses the passages for a lesson's reading sheet, and says which of its items they practise.
 
-import ./catalog { Item }
+part sheet_rules
+
+import ./catalog { Item, comes_before }
 import ./index { PassageNumber }
+import ./passage { has_no_repeats }
 import ./plan { ItemId }
 import ./setting { Candidate, Setting, count_by_item }
 
@@ -32,35 +35,106 @@ pub data Sheet {
 // A sheet so far. `is_practised` has a place for each item in the catalog.
 data Draft { passages: List<SheetPassage>, total_length: Size, is_practised: List<Bool> }
 
+spec fn Draft.is_true(self, setting: Setting) -> Bool {
+  setting.is_named()
+    and @is_practised.size == setting.catalog.items.size
+    and (every id, is_done in @is_practised { is_done == is_practised_on(setting, @passages, id) })
+    and @total_length == length_of(setting, @passages)
+    and every at, entry in @passages { is_reported(setting, @passages[..at], entry) }
+}
+
 fn Draft.add(edit self, candidate: Candidate, setting: Setting) {
-  new_ids = candidate.items.filter(id => not @is_practised[id])
-  for id in new_ids { @is_practised[id] = true }
+  proved require @is_true(setting) and setting.is_true(candidate)
+
+  claim @is_true(setting)
+  claim @passages.size == (old @passages).size + 1 and (old @passages).is_prefix_of(@passages)
+  claim @passages[@passages.size - 1].passage == candidate.passage
+
+  @passages.push(@entry_for(candidate, setting))
   @total_length = Size.of(@total_length + candidate.length)
     else panic("a sheet has no more words than are in memory")
-  @passages.push(SheetPassage {
+  for at, practised in candidate.items {
+    invariant @is_practised.size == (old @is_practised).size
+    invariant every id, is_done in @is_practised {
+      is_done == ((old @is_practised)[id] or candidate.items[..at].has(id))
+    }
+
+    @is_practised[practised] = true
+  }
+
+  prove every at in 0..@passages.size { @passages[..at] == (old @passages)[..at] }
+  prove every at, entry in @passages { is_reported(setting, @passages[..at], entry) }
+  prove every id, is_done in @is_practised { is_done == is_practised_on(setting, @passages, id) }
+}
+
+// Returns a candidate as it's reported if it comes next on the sheet.
+fn Draft.entry_for(self, candidate: Candidate, setting: Setting) -> SheetPassage {
+  proved require @is_true(setting) and setting.is_true(candidate)
+
+  claim result.passage == candidate.passage and is_reported(setting, @passages, result)
+
+  prove every id in candidate.items {
+    setting.practises(candidate.passage, id) and id < @is_practised.size
+  }
+
+  new_ids = setting.catalog.in_name_order(@new_ids(candidate))
+  prove every id: ItemId {
+    new_ids.has(id) == is_new(setting, @passages, candidate.passage, id)
+  }
+
+  new_items = new_ids.map(id => setting.catalog.items[id])
+  prove every id, item in setting.catalog.items { new_items.has(item) == new_ids.has(id) }
+  SheetPassage {
     passage: candidate.passage,
     footnote_count: candidate.footnote_count,
     is_assigned: setting.assignments.has(candidate.passage),
-    new_items: setting.catalog.in_name_order(new_ids).map(id => setting.catalog.items[id]),
-  })
+    new_items,
+  }
+}
+
+fn Draft.new_ids(self, candidate: Candidate) -> List<ItemId> {
+  proved require every id in candidate.items { id < @is_practised.size }
+
+  claim never panics
+
+  candidate.items.filter(id => not @is_practised[id])
 }
 
 // Says whether a candidate fits, and would practise another item.
 fn Draft.can_add(self, candidate: Candidate, setting: Setting) -> Bool {
+  proved require every id in candidate.items { id < @is_practised.size }
+
+  claim never panics
+
   @total_length + candidate.length <= setting.request.max_total_length
     and candidate.items.any(id => not @is_practised[id])
 }
 
 // The candidate with the lowest rank is added first.
 fn Draft.rank(self, candidate: Candidate) -> (Int, Int, Int, Int) {
+  proved require every id in candidate.items { id < @is_practised.size }
+
+  claim never panics
+
   new_count = candidate.items.count(id => not @is_practised[id])
   (-new_count, candidate.footnote_count, candidate.length, candidate.passage)
 }
 
 pub fn choose_sheet(setting: Setting) -> Sheet {
+  proved require setting.is_named()
+
+  claim never panics except [Draft.add]
+  claim reports_each_item(setting, result)
+
   var draft = assigned_part(setting), candidates = setting.eligible_candidates()
   counts = count_by_item(candidates, setting.catalog.items.size)
   loop {
+    invariant draft.is_true(setting)
+    invariant every candidate in candidates { setting.is_true(candidate) }
+    invariant every candidate in candidates {
+      every id in candidate.items { id < draft.is_practised.size }
+    }
+
     // A sheet only grows, so a candidate that can't be added now never can.
     candidates.retain(candidate => draft.can_add(candidate, setting))
     best = candidates.min_by(candidate => draft.rank(candidate)) else break
@@ -74,9 +148,15 @@ pub fn choose_sheet(setting: Setting) -> Sheet {
 // A sheet starts with the passages that are assigned to its lesson, whatever their footnotes or
 // length.
 fn assigned_part(setting: Setting) -> Draft {
+  proved require setting.is_named()
+
+  claim result.is_true(setting)
+
   is_practised = List.filled(setting.catalog.items.size, false)
   var draft = Draft { passages: [], total_length: 0, is_practised }
   for number in 0..setting.passages.size {
+    invariant draft.is_true(setting)
+
     if setting.assignments.get(number)?.lesson == setting.request.lesson {
       draft.add(setting.candidate(number), setting)
     }
@@ -87,12 +167,33 @@ fn assigned_part(setting: Setting) -> Draft {
 
 // `counts` says how many eligible passages practise each item.
 fn Draft.unpractised(self, counts: [Size], setting: Setting) -> List<UnpractisedItem> {
+  proved require @is_true(setting) and counts.size == @is_practised.size
+  proved require every id, count in counts { count == setting.count_eligible_for(id) }
+
+  claim are_left(setting, @passages, result)
+
   var left = List<ItemId>()
   for id, is_done in @is_practised {
+    invariant has_no_repeats(left)
+    invariant every other: ItemId {
+      left.has(other)
+        == (other < id
+          and setting.plan.lesson_of(other) == setting.request.lesson
+          and not @is_practised[other])
+    }
+
     if setting.plan.lesson_of(id) == setting.request.lesson and not is_done { left.push(id) }
   }
 
-  setting.catalog.in_name_order(left).map(id => {
+  ids = setting.catalog.in_name_order(left)
+  prove every id in ids { left.has(id) and id < counts.size }
+  unpractised = ids.map(id => {
     UnpractisedItem { item: setting.catalog.items[id], eligible_passages: counts[id] }
   })
+
+  prove every id, item in setting.catalog.items {
+    (any entry in unpractised { entry.item == item }) == ids.has(id)
+  }
+
+  unpractised
 }

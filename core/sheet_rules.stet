@@ -1,0 +1,59 @@
+// What a sheet has to be, in the ticket's terms. `sheet` is often just the part of one so far.
+
+part of sheet
+
+spec fn is_practised_on(setting: Setting, sheet: [SheetPassage], id: ItemId) -> Bool {
+  any entry in sheet { setting.practises(entry.passage, id) }
+}
+
+// Says whether a passage practises an item that the sheet doesn't yet.
+spec fn is_new(setting: Setting, sheet: [SheetPassage], number: Int, id: ItemId) -> Bool {
+  setting.practises(number, id) and not is_practised_on(setting, sheet, id)
+}
+
+spec fn length_of(setting: Setting, sheet: [SheetPassage]) -> Int {
+  sheet.sum(entry => setting.passages.get(entry.passage)?.words.size else 0)
+}
+
+// Says whether a passage is described truly, given those that come before it on the sheet.
+spec fn is_reported(setting: Setting, earlier: [SheetPassage], entry: SheetPassage) -> Bool {
+  items = setting.catalog.items
+  entry.passage < setting.passages.size
+    and entry.footnote_count
+      == setting.passages[entry.passage].count_footnotes(setting.plan, setting.request.lesson)
+    and entry.is_assigned == setting.assignments.has(entry.passage)
+    and (every item in entry.new_items { items.has(item) })
+    and (every id, item in items {
+      entry.new_items.has(item) == is_new(setting, earlier, entry.passage, id)
+    })
+    and every i in 0..entry.new_items.size {
+      every j in 0..i { comes_before(entry.new_items[j], entry.new_items[i]) }
+    }
+}
+
+// Says whether `left` has just the lesson's items that the sheet doesn't practise, with true
+// counts.
+spec fn are_left(setting: Setting, sheet: [SheetPassage], left: [UnpractisedItem]) -> Bool {
+  items = setting.catalog.items
+  (every entry in left {
+    any id, item in items {
+      entry.item == item and entry.eligible_passages == setting.count_eligible_for(id)
+    }
+  })
+    and (every id, item in items {
+      (any entry in left { entry.item == item })
+        == (setting.plan.lesson_of(id) == setting.request.lesson
+          and not is_practised_on(setting, sheet, id))
+    })
+    and every i in 0..left.size {
+      every j in 0..i { comes_before(left[j].item, left[i].item) }
+    }
+}
+
+// **Rule 11.** Each of the lesson's items is under the first passage that practises it, or else is
+// unpractised. The lists have nothing else, and their order leaves no room for a repeat.
+pub spec fn reports_each_item(setting: Setting, sheet: Sheet) -> Bool {
+  (every at, entry in sheet.passages { is_reported(setting, sheet.passages[..at], entry) })
+    and are_left(setting, sheet.passages, sheet.unpractised)
+    and sheet.total_length == length_of(setting, sheet.passages)
+}
