@@ -20,7 +20,7 @@ import ./core/readings {
   Reading, are_easiest_first, are_suitable, count_suitable, suitable_passages,
 }
 import ./core/setting { Request, Setting }
-import ./core/sheet { Sheet, choose_sheet, reports_each_item }
+import ./core/sheet { Sheet, choose_sheet, is_filled, reports_each_item, starts_with_assigned }
 import ./core/tagging {
   NamedWord, TaggedWord, has_problem, is_read_from, is_tagged_as, is_well_tagged, number_words,
   read_word,
@@ -406,6 +406,7 @@ export fn Course.reading_sheet(
   // Its total length is checked for overflow, which would take more words than fit in memory.
   claim never panics except [sheet.Draft.add]
   claim reports_each_item(asked, result)
+  claim starts_with_assigned(asked, result.passages) and is_filled(asked, result.passages)
 
   choose_sheet(@setting(Request { lesson, max_footnotes, min_length, max_total_length }))
 }

@@ -1,6 +1,6 @@
 // Chooses the passages for a lesson's reading sheet, and says which of its items they practise.
 
-part sheet_rules
+part sheet_rules, sheet_proofs
 
 import ./catalog { Item, comes_before }
 import ./index { PassageNumber }
@@ -49,6 +49,7 @@ fn Draft.add(edit self, candidate: Candidate, setting: Setting) {
   claim @is_true(setting)
   claim @passages.size == (old @passages).size + 1 and (old @passages).is_prefix_of(@passages)
   claim @passages[@passages.size - 1].passage == candidate.passage
+  claim @passages[@passages.size - 1].is_assigned == setting.assignments.has(candidate.passage)
 
   @passages.push(@entry_for(candidate, setting))
   @total_length = Size.of(@total_length + candidate.length)
@@ -120,25 +121,87 @@ fn Draft.rank(self, candidate: Candidate) -> (Int, Int, Int, Int) {
   (-new_count, candidate.footnote_count, candidate.length, candidate.passage)
 }
 
+// Says whether the candidates are eligible, and include every passage that could be added.
+spec fn are_open(setting: Setting, sheet: [SheetPassage], candidates: [Candidate]) -> Bool {
+  (every candidate in candidates {
+    setting.is_true(candidate) and setting.is_eligible(candidate.passage)
+  })
+    and every number in 0..setting.passages.size {
+      if is_addable(setting, sheet, number) {
+        any candidate in candidates { candidate.passage == number }
+      }
+    }
+}
+
+// Drops the candidates that can't be added, which they never can again, since a sheet only grows.
+// Returns the best one that's left.
+fn Draft.best_of(self, edit candidates: List<Candidate>, setting: Setting) -> Candidate? {
+  proved require @is_true(setting) and are_open(setting, @passages, candidates)
+
+  claim never panics
+  claim are_open(setting, @passages, candidates)
+  claim if result is some(best) {
+    setting.is_true(best)
+      and setting.is_eligible(best.passage)
+      and is_best_addition(setting, @passages, best.passage)
+  } else {
+    every number in 0..setting.passages.size { not is_addable(setting, @passages, number) }
+  }
+
+  prove every candidate in candidates {
+    (every id in candidate.items { id < @is_practised.size })
+      and @can_add(candidate, setting) == is_addable(setting, @passages, candidate.passage)
+      and @rank(candidate) == place_of(setting, @passages, candidate.passage)
+  } by {
+    draft_follows_the_rules(self, candidate, setting)
+  }
+
+  candidates.retain(candidate => @can_add(candidate, setting))
+  prove every candidate in candidates {
+    (old candidates).has(candidate) and @can_add(candidate, setting)
+  }
+
+  prove every candidate in candidates {
+    is_addable(setting, @passages, candidate.passage)
+      and @rank(candidate) == place_of(setting, @passages, candidate.passage)
+  }
+
+  prove are_open(setting, @passages, candidates)
+
+  ranks = candidates.map(candidate => @rank(candidate))
+  prove every at, rank in ranks { rank == place_of(setting, @passages, candidates[at].passage) }
+  at = try ranks.find_min_by(rank => rank)
+  prove 0 <= at < candidates.size
+  prove every rank in ranks { ranks[at] <= rank }
+  prove is_addable(setting, @passages, candidates[at].passage)
+  prove every candidate in candidates {
+    place_of(setting, @passages, candidates[at].passage)
+      <= place_of(setting, @passages, candidate.passage)
+  }
+
+  candidates[at]
+}
+
 pub fn choose_sheet(setting: Setting) -> Sheet {
   proved require setting.is_named()
 
   claim never panics except [Draft.add]
   claim reports_each_item(setting, result)
+  claim starts_with_assigned(setting, result.passages) and is_filled(setting, result.passages)
 
   var draft = assigned_part(setting), candidates = setting.eligible_candidates()
   counts = count_by_item(candidates, setting.catalog.items.size)
-  loop {
-    invariant draft.is_true(setting)
-    invariant every candidate in candidates { setting.is_true(candidate) }
-    invariant every candidate in candidates {
-      every id in candidate.items { id < draft.is_practised.size }
+  while draft.best_of(edit candidates, setting) is some(best) {
+    invariant draft.is_true(setting) and starts_with_assigned(setting, draft.passages)
+    invariant are_open(setting, draft.passages, candidates)
+    invariant every at, entry in draft.passages {
+      entry.is_assigned or is_best_addition(setting, draft.passages[..at], entry.passage)
     }
 
-    // A sheet only grows, so a candidate that can't be added now never can.
-    candidates.retain(candidate => draft.can_add(candidate, setting))
-    best = candidates.min_by(candidate => draft.rank(candidate)) else break
+    spec before = draft.passages
     draft.add(best, setting)
+    proof still_open(setting, before, draft.passages, candidates)
+    prove every at in 0..draft.passages.size { draft.passages[..at] == before[..at] }
   }
 
   unpractised = draft.unpractised(counts, setting)
@@ -150,12 +213,22 @@ pub fn choose_sheet(setting: Setting) -> Sheet {
 fn assigned_part(setting: Setting) -> Draft {
   proved require setting.is_named()
 
-  claim result.is_true(setting)
+  claim result.is_true(setting) and starts_with_assigned(setting, result.passages)
+  claim every entry in result.passages { entry.is_assigned }
 
   is_practised = List.filled(setting.catalog.items.size, false)
   var draft = Draft { passages: [], total_length: 0, is_practised }
   for number in 0..setting.passages.size {
     invariant draft.is_true(setting)
+    invariant every entry in draft.passages { entry.is_assigned and entry.passage < number }
+    invariant every done in 0..number {
+      (setting.assignments.get(done)?.lesson == setting.request.lesson)
+        == any entry in draft.passages { entry.passage == done }
+    }
+
+    invariant every i in 0..draft.passages.size {
+      every j in 0..i { draft.passages[j].passage < draft.passages[i].passage }
+    }
 
     if setting.assignments.get(number)?.lesson == setting.request.lesson {
       draft.add(setting.candidate(number), setting)

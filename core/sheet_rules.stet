@@ -57,3 +57,53 @@ pub spec fn reports_each_item(setting: Setting, sheet: Sheet) -> Bool {
     and are_left(setting, sheet.passages, sheet.unpractised)
     and sheet.total_length == length_of(setting, sheet.passages)
 }
+
+// Says whether a sheet starts with all of the passages that are assigned to its lesson, by number,
+// and has no other assigned passage.
+pub spec fn starts_with_assigned(setting: Setting, sheet: [SheetPassage]) -> Bool {
+  (every number in 0..setting.passages.size {
+    (setting.assignments.get(number)?.lesson == setting.request.lesson)
+      == any entry in sheet { entry.is_assigned and entry.passage == number }
+  })
+    and every i in 0..sheet.size {
+      every j in 0..i {
+        if sheet[i].is_assigned { sheet[j].is_assigned and sheet[j].passage < sheet[i].passage }
+      }
+    }
+}
+
+spec fn count_new(setting: Setting, sheet: [SheetPassage], number: Int) -> Int {
+  range_list(0, setting.catalog.items.size).count(id => is_new(setting, sheet, number, id))
+}
+
+// Says whether a passage is eligible, fits, and practises something new.
+spec fn is_addable(setting: Setting, sheet: [SheetPassage], number: Int) -> Bool {
+  setting.is_eligible(number)
+    and length_of(setting, sheet) + setting.passages[number].words.size
+      <= setting.request.max_total_length
+    and any id: ItemId { is_new(setting, sheet, number, id) }
+}
+
+// The most new items come first, then the fewest footnotes, the shortest and the lowest number.
+spec fn place_of(setting: Setting, sheet: [SheetPassage], number: Int) -> (Int, Int, Int, Int) {
+  passage = setting.passages.get(number) else return (0, 0, 0, number)
+  footnote_count = passage.count_footnotes(setting.plan, setting.request.lesson)
+  (-count_new(setting, sheet, number), footnote_count, passage.words.size, number)
+}
+
+spec fn is_best_addition(setting: Setting, sheet: [SheetPassage], number: Int) -> Bool {
+  opaque
+  is_addable(setting, sheet, number) and every other in 0..setting.passages.size {
+    if is_addable(setting, sheet, other) {
+      place_of(setting, sheet, number) <= place_of(setting, sheet, other)
+    }
+  }
+}
+
+// **Rule 12.** Each passage that the library adds is the best of those that are eligible, fit and
+// practise something new. It stops only when no such passage is left.
+pub spec fn is_filled(setting: Setting, sheet: [SheetPassage]) -> Bool {
+  (every at, entry in sheet {
+    entry.is_assigned or is_best_addition(setting, sheet[..at], entry.passage)
+  }) and every number in 0..setting.passages.size { not is_addable(setting, sheet, number) }
+}
