@@ -81,3 +81,41 @@ pub proof fn assigning_changes_no_other_answer(
     == before.suitable_passages(lesson, max_footnotes)
   claim after.next_word(lesson, max_footnotes) == before.next_word(lesson, max_footnotes)
 }
+
+// A student never gets a passage twice on a sheet, or one that's set for another lesson. What the
+// library adds is never too hard or there for nothing, and never runs over the page.
+pub proof fn a_sheet_does_no_harm(
+  course: Course,
+  lesson: Lesson,
+  max_footnotes: u32,
+  min_length: u64,
+  max_total_length: u64,
+  sheet: Sheet,
+) {
+  require course.reading_sheet(lesson, max_footnotes, min_length, max_total_length) == sheet
+
+  claim every i in 0..sheet.passages.size {
+    every j in 0..i { sheet.passages[j].passage != sheet.passages[i].passage }
+  }
+
+  claim every entry in sheet.passages {
+    if course.assignments.get(entry.passage) is some(assignment) {
+      assignment.lesson == lesson
+    } else {
+      course.footnotes(entry.passage, lesson).size <= max_footnotes
+        and entry.new_items.size > 0
+        and sheet.total_length <= max_total_length
+    }
+  }
+
+  asked = course.setting(Request { lesson, max_footnotes, min_length, max_total_length })
+  additions_are_useful(asked, sheet)
+  prove every entry in sheet.passages {
+    entry.passage < course.index.passages.size
+      and entry.is_assigned == course.assignments.has(entry.passage)
+  }
+
+  prove every entry in sheet.passages {
+    if entry.is_assigned { course.assignments.get(entry.passage)?.lesson == lesson }
+  }
+}

@@ -20,7 +20,9 @@ import ./core/readings {
   Reading, are_easiest_first, are_suitable, count_suitable, suitable_passages,
 }
 import ./core/setting { Request, Setting }
-import ./core/sheet { Sheet, choose_sheet, is_filled, reports_each_item, starts_with_assigned }
+import ./core/sheet {
+  Sheet, additions_are_useful, choose_sheet, is_filled, reports_each_item, starts_with_assigned,
+}
 import ./core/tagging {
   NamedWord, TaggedWord, has_problem, is_read_from, is_tagged_as, is_well_tagged, number_words,
   read_word,
@@ -235,6 +237,11 @@ export fn Course.footnotes(self, passage: Int, lesson: Lesson) -> List<Footnote>
     }
   }
 
+  // There are as many as the other calls count.
+  claim if succeeds {
+    result.size == @index.passages[passage].count_footnotes(@index.plan, lesson)
+  }
+
   // A student is never shown a footnote with nothing new in it.
   claim if succeeds {
     every note in result { note.is_new_word or note.new_grammar.size > 0 }
@@ -405,6 +412,7 @@ export fn Course.reading_sheet(
 
   // Its total length is checked for overflow, which would take more words than fit in memory.
   claim never panics except [sheet.Draft.add]
+  claim terminates
   claim reports_each_item(asked, result)
   claim starts_with_assigned(asked, result.passages) and is_filled(asked, result.passages)
 

@@ -186,22 +186,25 @@ pub fn choose_sheet(setting: Setting) -> Sheet {
   proved require setting.is_named()
 
   claim never panics except [Draft.add]
+  claim terminates
   claim reports_each_item(setting, result)
   claim starts_with_assigned(setting, result.passages) and is_filled(setting, result.passages)
 
   var draft = assigned_part(setting), candidates = setting.eligible_candidates()
   counts = count_by_item(candidates, setting.catalog.items.size)
   while draft.best_of(edit candidates, setting) is some(best) {
+    decreases draft.is_practised.count_of(false)
     invariant draft.is_true(setting) and starts_with_assigned(setting, draft.passages)
     invariant are_open(setting, draft.passages, candidates)
     invariant every at, entry in draft.passages {
       entry.is_assigned or is_best_addition(setting, draft.passages[..at], entry.passage)
     }
 
-    spec before = draft.passages
+    spec before = draft
     draft.add(best, setting)
-    proof still_open(setting, before, draft.passages, candidates)
-    prove every at in 0..draft.passages.size { draft.passages[..at] == before[..at] }
+    proof fewer_are_left(setting, before, draft, best.passage)
+    proof still_open(setting, before.passages, draft.passages, candidates)
+    prove every at in 0..draft.passages.size { draft.passages[..at] == before.passages[..at] }
   }
 
   unpractised = draft.unpractised(counts, setting)

@@ -64,3 +64,74 @@ proof fn still_open(
     if is_addable(setting, after, number) { is_addable(setting, before, number) }
   }
 }
+
+// Practising something new leaves fewer items to practise, which is why the additions end.
+proof fn fewer_are_left(setting: Setting, before: Draft, after: Draft, number: PassageNumber) {
+  require before.is_true(setting), after.is_true(setting)
+  require is_best_addition(setting, before.passages, number)
+  require before.passages.is_prefix_of(after.passages)
+  require any entry in after.passages { entry.passage == number }
+
+  claim after.is_practised.count_of(false) < before.is_practised.count_of(false)
+
+  prove is_addable(setting, before.passages, number)
+  prove any id in 0..before.is_practised.size { is_new(setting, before.passages, number, id) }
+  prove every id, is_done in before.is_practised {
+    if is_done { after.is_practised[id] }
+  }
+
+  prove any id, is_done in before.is_practised { not is_done and after.is_practised[id] }
+
+  more_marks(before.is_practised, after.is_practised)
+}
+
+proof fn more_marks(before: [Bool], after: [Bool]) {
+  require before.size == after.size,
+    every at, is_done in before {
+      if is_done { after[at] }
+    }
+
+  decreases before.size
+
+  claim after.count_of(false) <= before.count_of(false)
+  claim if (any at, is_done in before { not is_done and after[at] }) {
+    after.count_of(false) < before.count_of(false)
+  }
+
+  if before.size > 0 {
+    more_marks(before[..before.size - 1], after[..after.size - 1])
+  }
+}
+
+// An added passage has something listed under it, and the whole sheet is then within its length.
+pub proof fn additions_are_useful(setting: Setting, sheet: Sheet) {
+  require setting.is_named(), reports_each_item(setting, sheet)
+  require starts_with_assigned(setting, sheet.passages), is_filled(setting, sheet.passages)
+
+  claim every entry in sheet.passages {
+    if not entry.is_assigned {
+      setting.is_eligible(entry.passage)
+        and entry.new_items.size > 0
+        and sheet.total_length <= setting.request.max_total_length
+    }
+  }
+
+  entries = sheet.passages
+  prove every at, entry in entries {
+    if not entry.is_assigned { is_addable(setting, entries[..at], entry.passage) }
+  }
+
+  prove every at, entry in entries {
+    if not entry.is_assigned { entry.new_items.size > 0 }
+  } by {
+    prove any id in 0..setting.catalog.items.size {
+      is_new(setting, entries[..at], entry.passage, id)
+    }
+  }
+
+  if entries.last() is some(last) and not last.is_assigned {
+    prove entries == entries[..entries.size - 1] + [last]
+    prove is_addable(setting, entries[..entries.size - 1], last.passage)
+    prove sheet.total_length <= setting.request.max_total_length
+  }
+}
