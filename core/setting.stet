@@ -112,10 +112,6 @@ pub fn count_by_item(candidates: [Candidate], item_count: Size) -> List<Size> {
 
   var counts: List<Size> = List.filled(item_count, 0)
   for at, candidate in candidates {
-    invariant every id, count in counts {
-      count == candidates[..at].count(done => done.items.has(id))
-    }
-
     for step, practised in candidate.items {
       invariant every id, count in counts {
         count

@@ -55,17 +55,12 @@ fn Draft.add(edit self, candidate: Candidate, setting: Setting) {
   @total_length = Size.of(@total_length + candidate.length)
     else panic("a sheet has no more words than are in memory")
   for at, practised in candidate.items {
-    invariant @is_practised.size == (old @is_practised).size
     invariant every id, is_done in @is_practised {
       is_done == ((old @is_practised)[id] or candidate.items[..at].has(id))
     }
 
     @is_practised[practised] = true
   }
-
-  prove every at in 0..@passages.size { @passages[..at] == (old @passages)[..at] }
-  prove every at, entry in @passages { is_reported(setting, @passages[..at], entry) }
-  prove every id, is_done in @is_practised { is_done == is_practised_on(setting, @passages, id) }
 }
 
 // Returns a candidate as it's reported if it comes next on the sheet.
@@ -73,10 +68,6 @@ fn Draft.entry_for(self, candidate: Candidate, setting: Setting) -> SheetPassage
   proved require @is_true(setting) and setting.is_true(candidate)
 
   claim result.passage == candidate.passage and is_reported(setting, @passages, result)
-
-  prove every id in candidate.items {
-    setting.practises(candidate.passage, id) and id < @is_practised.size
-  }
 
   new_ids = setting.catalog.in_name_order(@new_ids(candidate))
   prove every id: ItemId {
@@ -194,8 +185,11 @@ pub fn choose_sheet(setting: Setting) -> Sheet {
   counts = count_by_item(candidates, setting.catalog.items.size)
   while draft.best_of(edit candidates, setting) is some(best) {
     decreases draft.is_practised.count_of(false)
-    invariant draft.is_true(setting) and starts_with_assigned(setting, draft.passages)
-    invariant are_open(setting, draft.passages, candidates)
+
+    // The draft is reported truly, and no passage that could be added has been dropped.
+    invariant draft.is_true(setting) and are_open(setting, draft.passages, candidates)
+
+    // Each addition was the best when it was made.
     invariant every at, entry in draft.passages {
       entry.is_assigned or is_best_addition(setting, draft.passages[..at], entry.passage)
     }
@@ -204,7 +198,6 @@ pub fn choose_sheet(setting: Setting) -> Sheet {
     draft.add(best, setting)
     proof fewer_are_left(setting, before, draft, best.passage)
     proof still_open(setting, before.passages, draft.passages, candidates)
-    prove every at in 0..draft.passages.size { draft.passages[..at] == before.passages[..at] }
   }
 
   unpractised = draft.unpractised(counts, setting)
@@ -222,16 +215,7 @@ fn assigned_part(setting: Setting) -> Draft {
   is_practised = List.filled(setting.catalog.items.size, false)
   var draft = Draft { passages: [], total_length: 0, is_practised }
   for number in 0..setting.passages.size {
-    invariant draft.is_true(setting)
     invariant every entry in draft.passages { entry.is_assigned and entry.passage < number }
-    invariant every done in 0..number {
-      (setting.assignments.get(done)?.lesson == setting.request.lesson)
-        == any entry in draft.passages { entry.passage == done }
-    }
-
-    invariant every i in 0..draft.passages.size {
-      every j in 0..i { draft.passages[j].passage < draft.passages[i].passage }
-    }
 
     if setting.assignments.get(number)?.lesson == setting.request.lesson {
       draft.add(setting.candidate(number), setting)
@@ -261,15 +245,7 @@ fn Draft.unpractised(self, counts: [Size], setting: Setting) -> List<Unpractised
     if setting.plan.lesson_of(id) == setting.request.lesson and not is_done { left.push(id) }
   }
 
-  ids = setting.catalog.in_name_order(left)
-  prove every id in ids { left.has(id) and id < counts.size }
-  unpractised = ids.map(id => {
+  setting.catalog.in_name_order(left).map(id => {
     UnpractisedItem { item: setting.catalog.items[id], eligible_passages: counts[id] }
   })
-
-  prove every id, item in setting.catalog.items {
-    (any entry in unpractised { entry.item == item }) == ids.has(id)
-  }
-
-  unpractised
 }

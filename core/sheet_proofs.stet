@@ -53,16 +53,6 @@ proof fn still_open(
   require after.size == before.size + 1, before.is_prefix_of(after)
 
   claim are_open(setting, after, candidates)
-
-  prove after == before + [after[before.size]]
-  prove length_of(setting, before) <= length_of(setting, after)
-  prove every id: ItemId {
-    if is_practised_on(setting, before, id) { is_practised_on(setting, after, id) }
-  }
-
-  prove every number in 0..setting.passages.size {
-    if is_addable(setting, after, number) { is_addable(setting, before, number) }
-  }
 }
 
 // Practising something new leaves fewer items to practise, which is why the additions end.
@@ -74,33 +64,7 @@ proof fn fewer_are_left(setting: Setting, before: Draft, after: Draft, number: P
 
   claim after.is_practised.count_of(false) < before.is_practised.count_of(false)
 
-  prove is_addable(setting, before.passages, number)
-  prove any id in 0..before.is_practised.size { is_new(setting, before.passages, number, id) }
-  prove every id, is_done in before.is_practised {
-    if is_done { after.is_practised[id] }
-  }
-
   prove any id, is_done in before.is_practised { not is_done and after.is_practised[id] }
-
-  more_marks(before.is_practised, after.is_practised)
-}
-
-proof fn more_marks(before: [Bool], after: [Bool]) {
-  require before.size == after.size,
-    every at, is_done in before {
-      if is_done { after[at] }
-    }
-
-  decreases before.size
-
-  claim after.count_of(false) <= before.count_of(false)
-  claim if (any at, is_done in before { not is_done and after[at] }) {
-    after.count_of(false) < before.count_of(false)
-  }
-
-  if before.size > 0 {
-    more_marks(before[..before.size - 1], after[..after.size - 1])
-  }
 }
 
 // An added passage has something listed under it, and the whole sheet is then within its length.

@@ -1,4 +1,4 @@
-// What a sheet has to be, in the ticket's terms. `sheet` is often just the part of one so far.
+// What a sheet has to be. A `sheet` that's a list of passages may be just the first part of one.
 
 part of sheet
 
