@@ -2,7 +2,8 @@
 A library for a Greek course program in C. The program keeps the texts, and gives the library each
 passage's words, tagged by dictionary form and grammar. As the teacher arranges words and topics into
 lessons, the library says when each passage becomes readable, which passages suit a lesson, which
-words need footnotes, and which word to teach next.
+words need footnotes, and which word to teach next. It also chooses each lesson's reading sheet, and
+remembers which passages she has assigned.
 
 ## Build it and run the demo
 ```sh
@@ -60,6 +61,10 @@ Each begins with `readiness_Course_`, and out/readiness.h has the details.
 | `suitable_passages(lesson, max_footnotes)` | The passages that need at most that many footnotes, with the fewest first | `readiness_drop_ReadingList` |
 | `footnotes(passage, lesson)` | Where each unknown word first occurs, and what's new in it | `readiness_drop_FootnoteList`, on its `ok` if it succeeded |
 | `next_word(lesson, max_footnotes)` | The untaught word that would make the most passages suitable | `readiness_drop_SuggestionOrNone` |
+| `assign(passage, lesson, max_footnotes)` | Assigns a passage to a lesson with an allowance, in place of any that it had. Returns how many footnotes it needs there | |
+| `unassign(passage)` | Takes it out of its lesson, if it's assigned to one | |
+| `assigned_readings()` | Every assignment, by lesson and then passage, with the footnotes that it needs now and whether that's within its allowance | `readiness_drop_AssignedReadingList` |
+| `reading_sheet(lesson, max_footnotes, min_length, max_total_length)` | A page of passages that practise what the lesson teaches. See below | `readiness_drop_Sheet` |
 
 A tie for the next word goes to the one that removes the most footnotes, then to the one that's in
 the most passages, and then to the one that comes first in them.
@@ -77,8 +82,8 @@ Several threads may read a course at once, but a call that changes it needs it a
 Running out of memory, or passing a `kind` that isn't one of the two, ends the process. To carry on
 instead, write `readiness_TRY(NULL, call)`, which gives `readiness_RETURNED` unless the call stopped.
 A call that stops leaks the memory that it held.
-- If it was `add_passage`, `teach` or `unteach`, the course is lost. Don't use it or free it, and
-  build a new one.
+- If it was `add_passage`, `teach`, `unteach`, `assign` or `unassign`, the course is lost. Don't use
+  it or free it, and build a new one.
 - After any other call, the course is still good.
 
 To avoid that leak, pass a `readiness_Heap` in place of `NULL`, but read its rules in
@@ -87,7 +92,28 @@ heap, and so does freeing a result that was made with it. Mixing them corrupts m
 one call at a time, and a stop loses everything in it.
 
 With 138,000 made-up words in 8,000 passages, which is about the size of the New Testament, loading
-took 0.2 s and 25 MB. Moving the commonest topic took 1 ms, and the slowest question took 7 ms.
+took 0.2 s and 25 MB. Moving the commonest topic took 1 ms, and the slowest question other than a
+sheet took 7 ms. With every passage eligible and no limit on length, a sheet took 8 ms for 20 items,
+and about 0.1 s for 1,000.
+
+## Reading sheets
+A lesson's *items* are the dictionary forms and topics that are in exactly that lesson. A passage
+*practises* an item if one of its words has it, and that word needs no footnote. A passage's *length*
+counts all of its words, repeats too.
+
+1. A sheet starts with the passages that are assigned to its lesson, by number. They're always on it,
+   whatever their footnotes or length, and count toward its total and its practice.
+2. A passage is *eligible* if it's assigned to no lesson, needs at most `max_footnotes`, and has at
+   least `min_length` words. It *fits* if it leaves the total within `max_total_length`. For no limit,
+   pass `UINT64_MAX`.
+3. Of the eligible passages that fit, the library adds the one that practises the most items that the
+   sheet doesn't yet. A tie goes to the fewest footnotes, then the shortest, then the lowest number.
+4. It repeats that until none of them would practise another item.
+
+The answer has the passages in that order, each with the items that it's the first to practise, and
+the total length. It also has the items that are left unpractised, each with the number of eligible
+passages that practise it, so 0 means that a longer sheet won't help. Lists of items have words
+before topics, each sorted by their bytes. Asking for a sheet assigns nothing.
 
 ## What's proved
 These hold for passages, names and lessons of any size.
@@ -110,17 +136,30 @@ These hold for passages, names and lessons of any size.
   any passage has an untaught dictionary form.
 - Putting the suggested word in that lesson makes as many more passages suitable as was promised.
 - Teaching or unteaching one thing moves nothing else, and returns how many passages have it.
+- Assigning or unassigning a passage changes only its own assignment, and no first lesson, footnote,
+  suitable passage or next word. No other call changes an assignment. `assign` returns the right count.
+- The list of assignments has each of them once, in order, with the footnotes that it needs as the
+  lessons stand, and says truly whether that's within its allowance.
+- A sheet reports each of its lesson's items exactly once: under the first passage that practises it,
+  or else as unpractised. It reports no other item. Its lists of items are in order, and its counts
+  and total length are right.
+- A sheet starts with all of its lesson's assigned passages, by number. Each passage after those is
+  eligible, fits, practises something new, and is the best such by step 3. The library always stops,
+  and only when no such passage is left.
+- No passage is on a sheet twice, and none is assigned to another lesson. If the library added any,
+  the total is within the greatest length.
 - A call is refused only for a name that isn't UTF-8, has a zero byte or is blank, an empty passage or
   an unknown passage number, and always for those. It then changes nothing, and gives a true reason.
 - No passage, name, lesson or number makes a call panic, which would end the C program. That includes
-  reading outside a list. The exceptions are the two run-time checks below.
+  reading outside a list. The exceptions are the run-time checks below.
 
 The proofs don't cover running out of memory. They rely on Stet's own libraries for sorting, and for
 what UTF-8, white space and NFC are. They stop at the C interface, and assume that the C program
 passes true sizes and follows the rules above.
 
 ## What's checked at run time
-- That the next word's three counts don't overflow, which would take more words than fit in memory.
+- That the next word's three counts and a sheet's total length don't overflow, which would take more
+  words than fit in memory.
 - That a `kind` from C is one of the two.
 
 ## What's only tested
@@ -128,6 +167,7 @@ passes true sizes and follows the rules above.
 - That a name from a footnote or a suggestion means the same thing when it's passed back to `teach`.
 - Which Greek spellings NFC makes the same, and which it keeps apart.
 - That NFC never puts an invisible character back into a name.
+- That at New Testament size, a sheet takes under 0.1 s for 20 items and under 2 s for 1,000.
 - The C interface, by the programs in hosts/c, which test/hosts.sh runs. They include four threads
   that read at once, and inside `readiness_TRY`, a bad `kind` and a lack of memory at each allocation
   of each call on a small course. If valgrind is installed, it looks for leaks and races.
