@@ -32,6 +32,10 @@ import ./core/tagging {
 pub data BadTag { position: Size, problem: BadName }
 
 pub type BadPassage = no_words | bad_tag(BadTag)
+
+// `name_in_use` means that another item of that kind has the new name, in a passage or a lesson.
+pub type BadRename = bad_old_name(BadName) | bad_new_name(BadName) | name_in_use
+
 pub data NoSuchPassage { number: Int }
 
 // A word that the class doesn't know yet, and why.
@@ -205,6 +209,33 @@ spec fn is_move(before: Course, after: Course, item: Item, lesson: Lesson?) -> B
     })
     and identical(after.index.passages, before.index.passages)
     and before.catalog.items.is_prefix_of(after.catalog.items)
+}
+
+// Gives a dictionary form or a grammar topic a new name, in every passage and lesson that has it.
+// Returns how many passages have it. The old name is then like one that was never used.
+//
+// If the old name is in no passage and no lesson, this does nothing and returns 0. Otherwise it's
+// refused if another item of that kind has the new name, in a passage or a lesson.
+export fn Course.rename(edit self, kind: Kind, old_name: [u8], new_name: [u8]) -> Size
+    fails BadRename {
+  claim never panics
+
+  item = read_item(kind, old_name) catch problem { fail :bad_old_name(problem) }
+  renamed = read_item(kind, new_name) catch problem { fail :bad_new_name(problem) }
+  id = @find_in_use(item) else return 0
+
+  // Merging two items could change what's readable, and renaming back wouldn't part them.
+  if renamed != item and @find_in_use(renamed) is not none { fail :name_in_use }
+  @catalog.rename(id, renamed)
+  @index.count_passages_that_need(id)
+}
+
+// Returns an item's id if it's in a passage or a lesson. Being in the catalog isn't enough, since a
+// name stays there after it's untaught.
+fn Course.find_in_use(self, item: Item) -> ItemId? {
+  id = try @catalog.find(item)
+  is_in_lesson = @index.plan.lesson_of(id) is not none
+  if is_in_lesson or @index.count_passages_that_need(id) > 0 { id } else { none }
 }
 
 // Returns the first lesson at which a passage can be read with no footnotes. Returns none if it has

@@ -433,3 +433,166 @@ test "a sheet takes the greatest limits that C can pass" {
     == "none; total 0; left εἰμί 0, θεός 0, φῶς 0, ἀρχή 0, ἐν 0, dative 0"
   expect written(Course.new().reading_sheet(1, 0, 0, unlimited)) == "none; total 0; left none"
 }
+
+// Three lessons and four passages, with a corpus's own names.
+fn corpus_course() -> Course {
+  var course = course_of([
+    "ἐν ἀρχή:dat εἰμί:impf ὁ:nom λόγος:nom",
+    "ὁ:nom λόγος:nom σάρξ:nom γίγνομαι:aor:mid",
+    "γίγνομαι:aor:mid ἄνθρωπος:nom",
+    "ὁ:nom λόγος:nom",
+  ])
+
+  for (lesson, words, topics) in [
+    (1, "ὁ λόγος ἄνθρωπος", "nom"),
+    (2, "ἐν ἀρχή εἰμί φώς", "dat"),
+    (3, "γίγνομαι", "aor impf mid"),
+  ] {
+    for word in words.words() { _ = course.teach(:word, word, lesson) }
+    for topic in topics.words() { _ = course.teach(:topic, topic, lesson) }
+  }
+
+  course
+}
+
+fn Course.first_lessons(self) -> List<Lesson?> {
+  List.filled_by(@index.passages.size, number => @first_lesson(number))
+}
+
+// Writes each footnote like "0 new γίγνομαι (aor, mid)", with its position and its new grammar.
+fn Course.noted(self, passage: Int, lesson: Lesson) -> List<Text> {
+  @footnotes(passage, lesson).map(note => {
+    status = if note.is_new_word { "new" } else { "known" }
+    "{note.position} {status} {note.dictionary_form} ({listing(note.new_grammar)})"
+  })
+}
+
+// Writes out what each question answers, at each lesson from 0 to 4.
+fn Course.answers(self) -> List<Text> {
+  var answers = @listed() + @first_lessons().map(first => "{first else -1}")
+  for lesson in 0..=4 {
+    for passage in 0..@index.passages.size { answers.append(@noted(passage, lesson)) }
+    answers.push("{@suitable_passages(lesson, 1)}")
+    answers.push(@next_word(lesson, 1).map(next => "{next}") else "none")
+    answers.push(written(@reading_sheet(lesson, 1, 0, 100)))
+  }
+
+  answers
+}
+
+test "a renamed word keeps its lesson, and its footnotes show the new name" {
+  var course = corpus_course()
+  expect course.first_lessons() == [3, none, 3, 1]
+  expect course.rename(:word, "γίγνομαι", "γίνομαι") == 2
+  expect course.first_lessons() == [3, none, 3, 1]
+  expect course.noted(2, 2) == ["0 new γίνομαι (aor, mid)"]
+}
+
+test "footnotes and sheets are sorted by a topic's new name" {
+  var course = corpus_course()
+  expect course.rename(:topic, "aor", "simple past") == 2
+  expect course.noted(2, 2) == ["0 new γίγνομαι (mid, simple past)"]
+  expect written(course.reading_sheet(3, 0, 0, 100))
+    == "2 [0: γίγνομαι, mid, simple past], 0 [0: impf]; total 7; left none"
+}
+
+test "a renamed word is suggested, taught and untaught by its new name" {
+  var course = corpus_course()
+  expect course.rename(:word, "σάρξ", "σάρξ, ἡ") == 1
+  expect course.first_lesson(1) is none
+  expect course.next_word(3, 0) == Suggestion {
+    dictionary_form: "σάρξ, ἡ",
+    gain: Gain { passages_opened: 1, footnotes_removed: 1, passages_with_word: 1 },
+  }
+
+  expect course.teach(:word, "σάρξ, ἡ", 4) == 1 and course.first_lesson(1) == 4
+  expect course.unteach(:word, "σάρξ") == 0 and course.first_lesson(1) == 4
+  expect course.unteach(:word, "σάρξ, ἡ") == 1 and course.first_lesson(1) is none
+}
+
+test "after a rename, the old name is a different item" {
+  var course = corpus_course()
+  _ = course.rename(:word, "γίγνομαι", "γίνομαι")
+  expect course.teach(:word, "γίγνομαι", 1) == 0 and course.first_lesson(2) == 3
+  expect course.add("γίγνομαι") == 4 and course.first_lesson(4) == 1
+  expect course.teach(:word, "γίνομαι", 5) == 2
+  expect course.first_lesson(2) == 5 and course.first_lesson(4) == 1
+  expect course.rename(:word, "γίνομαι", "γίγνομαι") fails :name_in_use
+}
+
+test "a word that's in a lesson but in no passage can be renamed" {
+  var course = corpus_course()
+  expect course.rename(:word, "φώς", "φῶς") == 0
+  expect written(course.reading_sheet(2, 1, 0, 100))
+    == "0 [1: ἀρχή, ἐν, dat]; total 5; left εἰμί 0, φῶς 0"
+  expect course.first_lesson(course.add("φῶς:nom")) == 2
+}
+
+test "an assignment outlasts a rename, and renaming back restores every answer" {
+  var course = corpus_course()
+  _ = course.assign(0, 2, 0)
+  answers = course.answers()
+  expect course.rename(:topic, "impf", "imperfect") == 1
+  expect course.listed() == ["0 in 2: 1 of 0 over"]
+  expect course.noted(0, 2) == ["2 known εἰμί (imperfect)"]
+
+  expect course.rename(:topic, "imperfect", "impf") == 1
+  expect course.noted(0, 2) == ["2 known εἰμί (impf)"]
+  expect course.answers() == answers
+}
+
+test "renaming an unused name, or a name to itself, changes nothing" {
+  var course = corpus_course()
+  expect course.rename(:word, "nom", "nominative") == 0
+  expect course.rename(:word, "λόγος", " λόγος\u{200b}") == 3
+  expect course.noted(3, 0) == ["0 new ὁ (nom)", "1 new λόγος (nom)"]
+
+  // With nothing to rename, it doesn't matter that the new name is in use.
+  _ = course.teach(:word, "ἀμήν", 1)
+  _ = course.unteach(:word, "ἀμήν")
+  expect course.rename(:word, each("κόσμος", "ἀμήν"), "λόγος") == 0
+  expect course.answers() == corpus_course().answers()
+}
+
+test "a refused rename says which name is bad, and changes nothing" {
+  var course = corpus_course()
+  expect course.rename(:word, "λόγος", " ") fails :bad_new_name(:blank)
+  expect course.rename(:word, [0xff], "") fails :bad_old_name(:not_utf8)
+  expect course.rename(:word, "κόσμος", "a\u{0}") fails :bad_new_name(:zero_byte)
+  expect course.answers() == corpus_course().answers()
+}
+
+test "a rename never merges two items" {
+  // These are in a lesson and a passage, in just a passage, and in just a lesson.
+  names = ["λόγος", "σάρξ", "φώς"]
+  var course = corpus_course()
+  for from in names {
+    for to in names.filter(name => name != from) {
+      expect course.rename(:word, from, "\u{feff}{to} ") fails :name_in_use
+    }
+  }
+
+  // Even in one lesson, merging could take a footnote away.
+  expect course.rename(:topic, "aor", "impf") fails :name_in_use
+  expect course.answers() == corpus_course().answers()
+}
+
+test "a name that's in no passage is free once it's untaught" {
+  var course = corpus_course()
+  expect course.teach(:word, "γίνομαι", 1) == 0
+  expect course.rename(:word, "γίγνομαι", "γίνομαι") fails :name_in_use
+  _ = course.unteach(:word, "γίνομαι")
+  expect course.rename(:word, "γίγνομαι", "γίνομαι") == 2
+  expect course.noted(2, 2) == ["0 new γίνομαι (aor, mid)"]
+  expect course.unteach(:word, "γίγνομαι") == 0 and course.first_lesson(2) == 3
+
+  expect course.rename(:word, "γίνομαι", "γίγνομαι") == 2
+  expect course.answers() == corpus_course().answers()
+}
+
+test "a topic can take a word's name, and they stay two items" {
+  var course = corpus_course()
+  expect course.rename(:topic, "mid", "γίγνομαι") == 2
+  expect course.teach(:topic, "γίγνομαι", 1) == 2
+  expect course.noted(2, 2) == ["0 new γίγνομαι (aor)"]
+}

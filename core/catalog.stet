@@ -110,6 +110,28 @@ pub fn Catalog.find_or_add(edit self, item: Item) -> ItemId {
   id
 }
 
+// Gives an id another name. If a second id had that name, it gets the first one's in exchange, so
+// that no two ids share a name.
+pub fn Catalog.rename(edit self, id: ItemId, renamed: Item) {
+  proved require id < @items.size
+
+  claim @items.size == (old @items).size and @items[id] == renamed
+  claim every other, item in old @items {
+    other == id or @items[other] == if item == renamed { (old @items)[id] } else { item }
+  }
+
+  former = @items[id]
+  if @ids.get(renamed) is some(other) {
+    @items[other] = former
+    @ids[former] = other
+  } else {
+    @ids.swap_remove(former)
+  }
+
+  @items[id] = renamed
+  @ids[renamed] = id
+}
+
 // Words come before topics, and each are sorted by their bytes. No item comes before itself.
 pub spec fn comes_before(a: Item, b: Item) -> Bool {
   if a.kind == b.kind { a.name < b.name } else { a.kind == :word }

@@ -99,3 +99,14 @@ test "an item keeps its id, and shares it with no other" {
   expect catalog.find_or_add(topic) == 1
   expect catalog.find_or_add(word("εἰμί")) == 0
 }
+
+test "a renamed item keeps its id, and trades names with any that had the new one" {
+  var catalog = Catalog.new()
+  for name in ["φώς", "καί"] { _ = catalog.find_or_add(word(name)) }
+  catalog.rename(0, word("φῶς"))
+  expect catalog.find(word("φῶς")) == 0 and catalog.find(word("φώς")) is none
+
+  catalog.rename(0, word("καί"))
+  expect catalog.items == [word("καί"), word("φῶς")]
+  expect catalog.find(word("καί")) == 0 and catalog.find(word("φῶς")) == 1
+}
