@@ -39,6 +39,8 @@ type Step =
   | move_all_topics(LessonChoice)  // Without this, few words with many topics would get known.
   | assign(PassageChoice, LessonChoice, AllowanceChoice)
   | unassign(PassageChoice)
+  | rename_word(Form, Form)
+  | rename_topic(Topic, Topic)
 
 type Steps = List<(Step, Marks)> where it.size <= 30
 
@@ -103,6 +105,22 @@ fn Model.all_footnotes(self, lesson: Int) -> Int {
 
 fn Model.passages_with(self, form: Form) -> Int {
   @passages.count(passage => passage.words.any(word => word.form == form))
+}
+
+fn Model.passages_with_topic(self, topic: Topic) -> Int {
+  @passages.count(passage => passage.words.any(word => word.topics.has(topic)))
+}
+
+fn Model.uses_word(self, form: Form) -> Bool {
+  @passages_with(form) > 0 or @word_lessons.get(form) is some(some(_))
+}
+
+fn Model.uses_topic(self, topic: Topic) -> Bool {
+  @passages_with_topic(topic) > 0 or @topic_lessons.get(topic) is some(some(_))
+}
+
+fn Model.replace_words(edit self, replacement: fn(ModelWord) -> ModelWord) {
+  @passages = @passages.map(passage => ModelPassage { words: passage.words.map(replacement) })
 }
 
 fn Model.next_word(self, lesson: Int, allowance: Int) -> (Text, (Int, Int, Int))? {
@@ -235,8 +253,38 @@ fn move(edit course: Course, kind: Kind, name: Str, to: Int?) -> Int {
 
 fn move_topic(edit course: Course, edit model: Model, topic: Topic, marks: Marks, to: Int?) {
   expect move(edit course, :topic, with_marks(topic.name, marks), to)
-    == model.passages.count(passage => passage.words.any(word => word.topics.has(topic)))
+    == model.passages_with_topic(topic)
   model.topic_lessons[topic] = to
+}
+
+// The model has no ids, so it writes the new name into every passage and lesson that had the old.
+fn rename_word(edit course: Course, edit model: Model, from: Form, to: Form, marks: Marks) {
+  (old_name, new_name) = (with_marks(from.name, marks), with_marks(to.name, marks.reversed()))
+  if from != to and model.uses_word(from) and model.uses_word(to) {
+    expect course.rename(:word, old_name, new_name) fails :name_in_use
+    return
+  }
+
+  expect course.rename(:word, old_name, new_name) == model.passages_with(from)
+  model.replace_words(word => if word.form == from { ModelWord { ..word, form: to } } else { word })
+  if model.word_lessons.swap_remove(from) is some(some(lesson)) { model.word_lessons[to] = lesson }
+}
+
+fn rename_topic(edit course: Course, edit model: Model, from: Topic, to: Topic, marks: Marks) {
+  (old_name, new_name) = (with_marks(from.name, marks), with_marks(to.name, marks.reversed()))
+  if from != to and model.uses_topic(from) and model.uses_topic(to) {
+    expect course.rename(:topic, old_name, new_name) fails :name_in_use
+    return
+  }
+
+  expect course.rename(:topic, old_name, new_name) == model.passages_with_topic(from)
+  model.replace_words(word => {
+    ModelWord { ..word, topics: word.topics.map(topic => if topic == from { to } else { topic }) }
+  })
+
+  if model.topic_lessons.swap_remove(from) is some(some(lesson)) {
+    model.topic_lessons[to] = lesson
+  }
 }
 
 fn take_step(edit course: Course, edit model: Model, step: Step, marks: Marks) {
@@ -284,6 +332,8 @@ fn take_step(edit course: Course, edit model: Model, step: Step, marks: Marks) {
       course.unassign(number)
       model.assignments.retain(assigned => assigned.number != number)
     }
+    :rename_word(from, to) => rename_word(edit course, edit model, from, to, marks)
+    :rename_topic(from, to) => rename_topic(edit course, edit model, from, to, marks)
   }
 }
 
@@ -373,5 +423,35 @@ test "a busy lesson's sheets agree with the model" (seed: u64) {
       min_length: u64(rng.below(4)),
       max_total_length,
     })
+  }
+}
+
+// Random steps soon use every name, and then each rename is refused. So this course has only a few
+// words, and its items are often untaught, which frees their names.
+test "a course that's often renamed agrees with the model" (seed: u64) {
+  var rng = random.new(seed), course = Course.new(), model = Model {}
+  choices: List<LessonChoice?> = [none, none, 2, 3]
+  for _ in 0..30 {
+    forms = List.filled_by(2, _ => Form.all[rng.below(Form.all.size)])
+    topics = List.filled_by(2, _ => Topic.all[rng.below(Topic.all.size)])
+    step: Step = match rng.below(10) {
+      0 => :add(ModelPassage { words: [ModelWord { form: forms[0], topics }] })
+      1 => :assign(rng.below(3), 2 + rng.below(2), rng.below(2))
+      2 | 3 => :move_word(forms[0], choices[rng.below(choices.size)])
+      4 | 5 => :move_topic(topics[0], choices[rng.below(choices.size)])
+      6 | 7 => :rename_word(forms[0], forms[1])
+      else => :rename_topic(topics[0], topics[1])
+    }
+
+    take_step(edit course, edit model, step, [])
+    expect course.assigned_readings() == model.assigned_readings()
+    for number, passage in model.passages {
+      expect course.first_lesson(number) == model.first_lesson(passage)
+      expect_same_footnotes(course, model, number, lessons[2])
+    }
+
+    expect_same_advice(course, model, lessons[2], 0)
+    request = Request { lesson: lessons[3], max_footnotes: 1, min_length: 0, max_total_length: 9 }
+    expect_same_sheet(course, model, request)
   }
 }
