@@ -77,6 +77,16 @@ static void teach(readiness_Course *course, Teaching teaching) {
   if (uses.ok == 0) fprintf(stderr, "No passage has %s. Is it misspelled?\n", teaching.name);
 }
 
+static void rename_item(readiness_Course *course, readiness_Kind kind, const char *old_name, const char *new_name) {
+  readiness_IntOrBadRename uses = readiness_Course_rename(course, kind, bytes(old_name), bytes(new_name));
+  if (uses.kind == readiness_IntOrBadRename_ok) {
+    printf("\nRenamed %s to %s, in %lld passages\n", old_name, new_name, (long long)uses.ok);
+  } else {
+    EXPECT(uses.failed.kind == readiness_BadRename_name_in_use);
+    printf("\nCan't rename %s to %s, since that name is in use\n", old_name, new_name);
+  }
+}
+
 static void print_first_lessons(const readiness_Course *course) {
   for (size_t i = 0; i < COUNT(passages); i++) {
     readiness_IntOrNoneOrNoSuchPassage first = readiness_Course_first_lesson(course, i);
@@ -183,6 +193,10 @@ int main(void) {
   puts("\nAssigned, with ἀγάπη moved to lesson 3:");
   teach(&course, (Teaching){3, readiness_Kind_word, "ἀγάπη"});
   print_assignments(&course);
+
+  rename_item(&course, readiness_Kind_topic, "imperfect", "present");
+  rename_item(&course, readiness_Kind_topic, "imperfect", "past continuous");
+  print_passage(&course, 1, 1);
 
   readiness_drop_Course(&course);
 }

@@ -33,3 +33,11 @@ The sheet for lesson 2, with 9 words:
 
 Assigned, with ἀγάπη moved to lesson 3:
   1 John 4:8b  lesson 2, footnotes 1, over its allowance
+
+Can't rename imperfect to present, since that name is in use
+
+Renamed imperfect to past continuous, in 2 passages
+  John 1:1c    καὶ θεὸς ἦν ὁ λόγος
+    * καὶ: new word καί
+    * ἦν: from εἰμί, past continuous
+    * λόγος: new word λόγος

@@ -63,6 +63,11 @@ static void unteach(readiness_Course *course) {
   EXPECT(readiness_Course_unteach(course, readiness_Kind_word, bytes("καί")).kind == readiness_IntOrBadName_ok);
 }
 
+static void rename_word(readiness_Course *course) {
+  readiness_IntOrBadRename renamed = readiness_Course_rename(course, readiness_Kind_word, bytes("λόγος"), bytes("ῥῆμα"));
+  EXPECT(renamed.kind == readiness_IntOrBadRename_ok && renamed.ok == 1);
+}
+
 static void footnotes(readiness_Course *course) {
   readiness_FootnoteListOrNoSuchPassage notes = readiness_Course_footnotes(course, 0, 1);
   EXPECT(notes.kind == readiness_FootnoteListOrNoSuchPassage_ok && notes.ok.size == 2);
@@ -167,6 +172,7 @@ int main(void) {
     {add_passage, true, NULL}, {teach, true, NULL},                {unteach, true, NULL},
     {footnotes, false, NULL},  {suitable_passages, false, NULL},   {next_word, false, NULL},
     {assign, true, NULL},      {assigned_readings, false, assign}, {reading_sheet, false, plan_a_lesson},
+    {rename_word, true, NULL},
   };
 
   for (size_t i = 0; i < COUNT(calls); i++) {

@@ -71,6 +71,13 @@ static void teach_topic(readiness_Course *course, Corpus *corpus, int topic, int
   EXPECT(readiness_Course_teach(course, readiness_Kind_topic, name, lesson).kind == readiness_IntOrBadName_ok);
 }
 
+// Puts a star after a name, both in the course and in the corpus.
+static void add_star(readiness_Course *course, readiness_Kind kind, char *name) {
+  readiness_Bytes old_name = bytes(name);
+  strcat(name, "*");
+  EXPECT(readiness_Course_rename(course, kind, old_name, bytes(name)).kind == readiness_IntOrBadRename_ok);
+}
+
 static void check_first_lessons(const readiness_Course *course, const Corpus *corpus) {
   const Word *word = corpus->words;
   for (int passage = 0; passage < corpus->passage_count; passage++) {
@@ -163,6 +170,10 @@ int main(int argc, char **argv) {
   for (int i = 0; i < TOPICS; i++) teach_topic(&course, &corpus, i, 1 + i % CHOICES);
   for (int i = 0; i < corpus.form_count; i++) teach_form(&course, &corpus, i, 1 + i / WORDS_PER_LESSON);
   lap("put everything in a lesson");
+
+  for (int i = 0; i < TOPICS; i++) add_star(&course, readiness_Kind_topic, corpus.topic_names[i]);
+  for (int i = 0; i < corpus.form_count; i++) add_star(&course, readiness_Kind_word, corpus.form_names[i]);
+  lap("rename everything");
 
   teach_topic(&course, &corpus, 0, 30);
   lap("move the commonest topic");

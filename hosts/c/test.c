@@ -7,6 +7,8 @@ enum { NEVER = -1 };
 // A program that's already compiled knows the reasons by these numbers.
 _Static_assert(readiness_BadName_not_utf8 == 0 && readiness_BadName_blank == 1 && readiness_BadName_zero_byte == 2,
                "a reason's number changed");
+_Static_assert(readiness_BadRename_bad_old_name == 0 && readiness_BadRename_bad_new_name == 1 &&
+               readiness_BadRename_name_in_use == 2, "a reason's number changed");
 
 static readiness_IntOrBadPassage add(readiness_Course *course, const readiness_TaggedWord *words, size_t count) {
   return readiness_Course_add_passage(course, (readiness_TaggedWordSlice){words, count});
@@ -145,6 +147,37 @@ static void a_sheet_reports_each_item(readiness_Course *course) {
   readiness_drop_Sheet(&sheet);
 }
 
+static readiness_IntOrBadRename rename_word(readiness_Course *course, const char *old_name, const char *new_name) {
+  return readiness_Course_rename(course, readiness_Kind_word, bytes(old_name), bytes(new_name));
+}
+
+static void a_rename_shows_in_later_results(readiness_Course *course) {
+  readiness_FootnoteListOrNoSuchPassage before = readiness_Course_footnotes(course, 0, 1);
+  char buffer[] = "λόγος, ὁ";
+  readiness_IntOrBadRename renamed = rename_word(course, "λόγος", buffer);
+  EXPECT(renamed.kind == readiness_IntOrBadRename_ok && renamed.ok == 1);
+  memset(buffer, 'x', strlen(buffer));
+
+  readiness_FootnoteListOrNoSuchPassage after = readiness_Course_footnotes(course, 0, 1);
+  EXPECT(before.kind == readiness_FootnoteListOrNoSuchPassage_ok && is_text(before.ok.data[0].dictionary_form, "λόγος"));
+  EXPECT(after.kind == readiness_FootnoteListOrNoSuchPassage_ok && is_text(after.ok.data[0].dictionary_form, "λόγος, ὁ"));
+  readiness_drop_FootnoteList(&before.ok);
+  readiness_drop_FootnoteList(&after.ok);
+}
+
+static void a_refused_rename_says_why(readiness_Course *course) {
+  readiness_IntOrBadRename refused = rename_word(course, "\xff", "");
+  EXPECT(refused.kind == readiness_IntOrBadRename_failed && refused.failed.kind == readiness_BadRename_bad_old_name);
+  EXPECT(refused.failed.bad_old_name == readiness_BadName_not_utf8);
+
+  refused = rename_word(course, "λόγος", " ");
+  EXPECT(refused.kind == readiness_IntOrBadRename_failed && refused.failed.kind == readiness_BadRename_bad_new_name);
+  EXPECT(refused.failed.bad_new_name == readiness_BadName_blank);
+
+  refused = rename_word(course, "λόγος", "καί");
+  EXPECT(refused.kind == readiness_IntOrBadRename_failed && refused.failed.kind == readiness_BadRename_name_in_use);
+}
+
 static void names_are_copied(readiness_Course *course) {
   char buffer[] = "ἀμήν";
   readiness_TaggedWord word = {.dictionary_form = bytes(buffer), .grammar = {NULL, 0}};
@@ -273,6 +306,8 @@ int main(void) {
     words_are_suggested_until_all_are_taught,
     assignments_follow_the_plan,
     a_sheet_reports_each_item,
+    a_rename_shows_in_later_results,
+    a_refused_rename_says_why,
     names_are_copied,
     invisible_characters_are_ignored,
     bad_input_is_refused_without_stopping,
