@@ -1,6 +1,6 @@
 // What a teacher can count on when she compares her course before and after a change. `teach`
-// claims `is_move`, and `assign` and `unassign` claim `is_reassignment`, so these hold of each call
-// that they accept.
+// claims `is_move`, `assign` and `unassign` claim `is_reassignment`, and `rename` claims
+// `is_renaming` of an item that's in use, so these hold of each call that they accept.
 
 part of readiness
 
@@ -118,4 +118,46 @@ pub proof fn a_sheet_does_no_harm(
   prove every entry in sheet.passages {
     if entry.is_assigned { course.assignments.get(entry.passage)?.lesson == lesson }
   }
+}
+
+// The new name has the old one's lesson and passages, the old name has none, and no other item is
+// touched.
+pub proof fn a_rename_only_changes_a_label(
+  before: Course,
+  after: Course,
+  item: Item,
+  renamed: Item,
+  other: Item,
+) {
+  require is_renaming(before, after, item, renamed)
+
+  claim after.lesson_of(renamed) == before.lesson_of(item)
+  claim after.passages_with(renamed) == before.passages_with(item)
+  claim item == renamed or not after.is_in_use(item)
+  claim if other != item and other != renamed {
+    after.lesson_of(other) == before.lesson_of(other)
+      and after.passages_with(other) == before.passages_with(other)
+  }
+}
+
+// **Rule 14.** No passage becomes readable earlier or later, or gains or loses a footnote or an
+// assignment.
+pub proof fn renaming_moves_no_passage(
+  before: Course,
+  after: Course,
+  item: Item,
+  renamed: Item,
+  lesson: Lesson,
+  max_footnotes: u32,
+) {
+  require is_renaming(before, after, item, renamed)
+
+  claim every number in 0..before.index.passages.size {
+    after.first_lesson(number) == before.first_lesson(number)
+      and after.footnotes(number, lesson).size == before.footnotes(number, lesson).size
+  }
+
+  claim after.suitable_passages(lesson, max_footnotes)
+    == before.suitable_passages(lesson, max_footnotes)
+  claim after.assigned_readings() == before.assigned_readings()
 }

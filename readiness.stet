@@ -219,6 +219,30 @@ spec fn is_move(before: Course, after: Course, item: Item, lesson: Lesson?) -> B
 export fn Course.rename(edit self, kind: Kind, old_name: [u8], new_name: [u8]) -> Size
     fails BadRename {
   claim never panics
+  claim if fails refusal { is_rename_reason(refusal, old_name, new_name) }
+  claim if succeeds {
+    problem_with(old_name) is none and problem_with(new_name) is none
+  }
+
+  claim if fails { identical(self, old self) }
+
+  // **Rule 14.** Passages, the plan and first lessons hold no names, so they stay as they are.
+  claim identical(@index, old @index) and identical(@assignments, old @assignments)
+
+  claim if read_item(kind, old_name) returns item and read_item(kind, new_name) returns renamed {
+    fails == (old self).would_merge(item, renamed)
+  }
+
+  claim if read_item(kind, old_name) returns item and read_item(kind, new_name) returns renamed {
+    if succeeds {
+      result == (old self).passages_with(item)
+        and if (old self).is_in_use(item) {
+          is_renaming(old self, self, item, renamed)
+        } else {
+          identical(self, old self)
+        }
+    }
+  }
 
   item = read_item(kind, old_name) catch problem { fail :bad_old_name(problem) }
   renamed = read_item(kind, new_name) catch problem { fail :bad_new_name(problem) }
@@ -233,9 +257,42 @@ export fn Course.rename(edit self, kind: Kind, old_name: [u8], new_name: [u8]) -
 // Returns an item's id if it's in a passage or a lesson. Being in the catalog isn't enough, since a
 // name stays there after it's untaught.
 fn Course.find_in_use(self, item: Item) -> ItemId? {
+  claim result == if @is_in_use(item) { @catalog.find(item) } else { none }
+
   id = try @catalog.find(item)
   is_in_lesson = @index.plan.lesson_of(id) is not none
   if is_in_lesson or @index.count_passages_that_need(id) > 0 { id } else { none }
+}
+
+spec fn Course.is_in_use(self, item: Item) -> Bool {
+  @lesson_of(item) is not none or @passages_with(item) > 0
+}
+
+spec fn Course.would_merge(self, item: Item, renamed: Item) -> Bool {
+  item != renamed and @is_in_use(item) and @is_in_use(renamed)
+}
+
+// Says whether a refusal is true of a rename. If both names are bad, it has to blame the old one.
+spec fn is_rename_reason(refusal: BadRename, old_name: [u8], new_name: [u8]) -> Bool {
+  match refusal {
+    :bad_old_name(problem) => problem_with(old_name) == problem
+    :bad_new_name(problem) => problem_with(old_name) is none and problem_with(new_name) == problem
+    :name_in_use => problem_with(old_name) is none and problem_with(new_name) is none
+  }
+}
+
+// Says that an item that was in use took a name that was free, and that nothing else changed. If an
+// unused id had that name, it now has the old one.
+spec fn is_renaming(before: Course, after: Course, item: Item, renamed: Item) -> Bool {
+  before.is_in_use(item)
+    and not before.would_merge(item, renamed)
+    and after.catalog.items.size == before.catalog.items.size
+    and (every id, was in before.catalog.items {
+      after.catalog.items[id]
+        == if was == item { renamed } else if was == renamed { item } else { was }
+    })
+    and identical(after.index, before.index)
+    and identical(after.assignments, before.assignments)
 }
 
 // Returns the first lesson at which a passage can be read with no footnotes. Returns none if it has
