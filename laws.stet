@@ -161,3 +161,46 @@ pub proof fn renaming_moves_no_passage(
     == before.suitable_passages(lesson, max_footnotes)
   claim after.assigned_readings() == before.assigned_readings()
 }
+
+// A rename can always be taken back straight away.
+pub proof fn renaming_back_is_accepted(before: Course, after: Course, item: Item, renamed: Item) {
+  require is_renaming(before, after, item, renamed)
+
+  claim after.is_in_use(renamed) and not after.would_merge(renamed, item)
+
+  a_rename_only_changes_a_label(before, after, item, renamed, item)
+}
+
+// **Rule 15.** Renaming an item and then renaming it back leaves every answer as it was.
+pub proof fn renaming_back_restores_every_answer(
+  before: Course,
+  between: Course,
+  after: Course,
+  item: Item,
+  renamed: Item,
+  lesson: Lesson,
+  max_footnotes: u32,
+  min_length: u64,
+  max_total_length: u64,
+) {
+  require is_renaming(before, between, item, renamed), is_renaming(between, after, renamed, item)
+
+  // Later changes find the same items, in the same lessons and passages.
+  claim after.catalog.items == before.catalog.items
+  claim every other: Item { after.catalog.find(other) == before.catalog.find(other) }
+  claim identical(after.index, before.index) and identical(after.assignments, before.assignments)
+
+  claim every number in 0..before.index.passages.size {
+    after.first_lesson(number) == before.first_lesson(number)
+      and after.footnotes(number, lesson) == before.footnotes(number, lesson)
+  }
+
+  claim after.suitable_passages(lesson, max_footnotes)
+    == before.suitable_passages(lesson, max_footnotes)
+  claim after.next_word(lesson, max_footnotes) == before.next_word(lesson, max_footnotes)
+  claim after.assigned_readings() == before.assigned_readings()
+  claim if before.reading_sheet(lesson, max_footnotes, min_length, max_total_length) returns was
+      and after.reading_sheet(lesson, max_footnotes, min_length, max_total_length) returns sheet {
+    sheet == was
+  }
+}
