@@ -167,8 +167,6 @@ pub proof fn renaming_back_is_accepted(before: Course, after: Course, item: Item
   require is_renaming(before, after, item, renamed)
 
   claim after.is_in_use(renamed) and not after.would_merge(renamed, item)
-
-  a_rename_only_changes_a_label(before, after, item, renamed, item)
 }
 
 // **Rule 15.** Renaming an item and then renaming it back leaves every answer as it was.
