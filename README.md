@@ -2,8 +2,8 @@
 A library for a Greek course program in C. The program keeps the texts, and gives the library each
 passage's words, tagged by dictionary form and grammar. As the teacher arranges words and topics into
 lessons, the library says when each passage becomes readable, which passages suit a lesson, which
-words need footnotes, and which word to teach next. It also chooses each lesson's reading sheet, and
-remembers which passages she has assigned.
+words need footnotes, and which word to teach next. It also chooses each lesson's reading sheet,
+remembers which passages she has assigned, and lets her rename words and topics to match her textbook.
 
 ## Build it and run the demo
 ```sh
@@ -57,6 +57,7 @@ Each begins with `readiness_Course_`, and out/readiness.h has the details.
 | `add_passage(words)` | Adds a passage, and returns its number, counted from 0 | |
 | `teach(kind, name, lesson)` | Puts a word or a topic in a lesson, or moves it there. Returns how many passages have it, so 0 may mean a misspelling | |
 | `unteach(kind, name)` | Takes it out of its lesson | |
+| `rename(kind, old_name, new_name)` | Gives a word or a topic a new name. Returns how many passages have it. See below | |
 | `first_lesson(passage)` | The first lesson at which a passage needs no footnotes, if there is one | |
 | `suitable_passages(lesson, max_footnotes)` | The passages that need at most that many footnotes, with the fewest first | `readiness_drop_ReadingList` |
 | `footnotes(passage, lesson)` | Where each unknown word first occurs, and what's new in it | `readiness_drop_FootnoteList`, on its `ok` if it succeeded |
@@ -82,8 +83,8 @@ Several threads may read a course at once, but a call that changes it needs it a
 Running out of memory, or passing a `kind` that isn't one of the two, ends the process. To carry on
 instead, write `readiness_TRY(NULL, call)`, which gives `readiness_RETURNED` unless the call stopped.
 A call that stops leaks the memory that it held.
-- If it was `add_passage`, `teach`, `unteach`, `assign` or `unassign`, the course is lost. Don't use
-  it or free it, and build a new one.
+- If it was `add_passage`, `teach`, `unteach`, `rename`, `assign` or `unassign`, the course is lost.
+  Don't use it or free it, and build a new one.
 - After any other call, the course is still good.
 
 To avoid that leak, pass a `readiness_Heap` in place of `NULL`, but read its rules in
@@ -94,7 +95,26 @@ one call at a time, and a stop loses everything in it.
 With 138,000 made-up words in 8,000 passages, which is about the size of the New Testament, loading
 took 0.2 s and 25 MB. Moving the commonest topic took 1 ms, and the slowest question other than a
 sheet took 7 ms. With every passage eligible and no limit on length, a sheet took 8 ms for 20 items,
-and about 0.1 s for 1,000.
+and about 0.1 s for 1,000. Renaming all 5,440 items, one at a time, took 3 ms.
+
+## Renaming
+A rename only changes a label. Every passage and lesson that had the old name has the new one, and
+later answers show it and are sorted by it. The old name is then like one that was never used, so a
+later passage that has it gets a different item. Both names are read like any other.
+
+A name is *in use* if a passage or a lesson has an item of that kind and name. The first row that
+fits says what happens.
+
+| If | Then |
+|-|-|
+| The old name is bad | It's refused as `bad_old_name`, with the reason |
+| The new name is bad | It's refused as `bad_new_name`, with the reason |
+| The old name isn't in use | Nothing changes, and it returns 0 |
+| They're the same name | Nothing changes, and it returns how many passages have it |
+| The new name is in use | It's refused as `name_in_use`, since two items are never merged |
+| Otherwise | The item is renamed, and it returns how many passages have it, which may be 0 |
+
+To free a name that's in use, rename the item that has it, or unteach it if it's in no passage.
 
 ## Reading sheets
 A lesson's *items* are the dictionary forms and topics that are in exactly that lesson. A passage
@@ -118,7 +138,7 @@ before topics, each sorted by their bytes. Asking for a sheet assigns nothing.
 ## What's proved
 These hold for passages, names and lessons of any size.
 - A passage keeps all of the caller's words, each with exactly the dictionary form and topics that it
-  was given. No later call changes them.
+  was given. No later call changes them, except that `rename` changes their names.
 - A name is all of the caller's text, without the listed invisible characters and then without the
   white space around it, in NFC. So two UTF-8 names that differ only in those characters mean the same
   thing, or get the same refusal.
@@ -136,6 +156,10 @@ These hold for passages, names and lessons of any size.
   any passage has an untaught dictionary form.
 - Putting the suggested word in that lesson makes as many more passages suitable as was promised.
 - Teaching or unteaching one thing moves nothing else, and returns how many passages have it.
+- After a rename, the new name has the old one's lesson and passages, the old name has none, and every
+  other name keeps its own. No passage's first lesson, number of footnotes or assignment changes.
+  `rename` returns the right count, and changes nothing if the old name isn't in use.
+- An item that has just been renamed can always be renamed back, and every answer is then as it was.
 - Assigning or unassigning a passage changes only its own assignment, and no first lesson, footnote,
   suitable passage or next word. No other call changes an assignment. `assign` returns the right count.
 - The list of assignments has each of them once, in order, with the footnotes that it needs as the
@@ -148,8 +172,9 @@ These hold for passages, names and lessons of any size.
   and only when no such passage is left.
 - No passage is on a sheet twice, and none is assigned to another lesson. If the library added any,
   the total is within the greatest length.
-- A call is refused only for a name that isn't UTF-8, has a zero byte or is blank, an empty passage or
-  an unknown passage number, and always for those. It then changes nothing, and gives a true reason.
+- A call is refused only for a name that isn't UTF-8, has a zero byte or is blank, an empty passage, an
+  unknown passage number or a rename that would merge two items, and always for those. It then changes
+  nothing, and gives a true reason. If both of a rename's names are bad, it blames the old one.
 - No passage, name, lesson or number makes a call panic, which would end the C program. That includes
   reading outside a list. The exceptions are the run-time checks below.
 
@@ -164,7 +189,8 @@ passes true sizes and follows the rules above.
 
 ## What's only tested
 - The last tie-break for the next word, which is by where it first comes in the passages.
-- That a name from a footnote or a suggestion means the same thing when it's passed back to `teach`.
+- That a name from a footnote or a suggestion means the same thing when it's passed back to `teach`
+  or `rename`.
 - Which Greek spellings NFC makes the same, and which it keeps apart.
 - That NFC never puts an invisible character back into a name.
 - That at New Testament size, a sheet takes under 0.1 s for 20 items and under 2 s for 1,000.
