@@ -137,44 +137,66 @@ before topics, each sorted by their bytes. Asking for a sheet assigns nothing.
 
 ## What's proved
 These hold for passages, names and lessons of any size.
+
+**Passages and names**
 - A passage keeps all of the caller's words, each with exactly the dictionary form and topics that it
   was given. No later call changes them, except that `rename` changes their names.
-- A name is all of the caller's text, without the listed invisible characters and then without the
-  white space around it, in NFC. So two UTF-8 names that differ only in those characters mean the same
-  thing, or get the same refusal.
+- A name loses only the listed invisible characters, and then the white space around it. The rest is
+  put in Unicode's standard form, NFC. So two UTF-8 names that differ only in those invisible
+  characters mean the same thing, or get the same refusal.
+
+**Lessons and footnotes**
 - A word counts as known exactly when its dictionary form and all its grammar have been taught.
-- A passage's footnotes point to exactly its unknown words, once each, where each first occurs.
+- A passage's footnotes point to exactly its unknown words, once each, where each first occurs. A
+  dictionary form that comes again with different grammar counts as another word.
 - A footnote names its word's dictionary form, says truly whether that's new, and lists exactly the
   word's untaught topics, once each and in order. It always has something new in it.
 - After any change, each passage is readable from its first lesson on, and at no lesson before it.
+- Teaching or unteaching one thing moves nothing else, and returns how many passages have it.
 - Moving a topic or a word earlier never makes any passage become readable later, or any known word
   unknown.
+
+**Suitable passages and the next word**
 - A passage is listed as suitable exactly when it needs no more footnotes than are allowed. It's
   listed once, with the right count. The fewest footnotes come first, and then the lowest numbers.
-- The suggested word is an untaught dictionary form from a passage, and its three counts are right.
-  No word opens more passages, or ties on that and has better counts. There's a suggestion as long as
-  any passage has an untaught dictionary form.
+- A word is suggested as long as any passage has an untaught dictionary form, and it's one of those.
+- A suggestion's three counts are right: the passages that it would make suitable, the footnotes that
+  it would remove, and the passages that have it. No word beats it on those, taken in that order.
 - Putting the suggested word in that lesson makes as many more passages suitable as was promised.
-- Teaching or unteaching one thing moves nothing else, and returns how many passages have it.
-- After a rename, the new name has the old one's lesson and passages, the old name has none, and every
-  other name keeps its own. No passage's first lesson, number of footnotes or assignment changes.
-  `rename` returns the right count, and changes nothing if the old name isn't in use.
+
+**Renaming**
+- A rename gives the new name the old one's lesson and passages, and leaves the old name with none.
+  Every other name keeps its own, and the count that's returned is right.
+- It changes no passage's first lesson, number of footnotes or assignment.
 - An item that has just been renamed can always be renamed back, and every answer is then as it was.
+- If the old name isn't in use, nothing changes. There's then nothing to undo, and swapping the two
+  names would rename any item that already had the new one.
+
+**Assignments**
 - Assigning or unassigning a passage changes only its own assignment, and no first lesson, footnote,
-  suitable passage or next word. No other call changes an assignment. `assign` returns the right count.
+  suitable passage or next word. No other call changes an assignment.
+- `assign` returns how many footnotes the passage needs in that lesson.
 - The list of assignments has each of them once, in order, with the footnotes that it needs as the
   lessons stand, and says truly whether that's within its allowance.
+
+**Sheets**
+- No passage is on a sheet twice, and none is assigned to another lesson.
+- A passage that the library adds needs no more footnotes than are allowed. If it adds any, the total
+  is within the greatest length.
 - A sheet reports each of its lesson's items exactly once: under the first passage that practises it,
   or else as unpractised. It reports no other item. Its lists of items are in order, and its counts
   and total length are right.
-- A sheet starts with all of its lesson's assigned passages, by number. Each passage after those is
-  eligible, fits, practises something new, and is the best such by step 3. The library always stops,
-  and only when no such passage is left.
-- No passage is on a sheet twice, and none is assigned to another lesson. If the library added any,
-  the total is within the greatest length.
-- A call is refused only for a name that isn't UTF-8, has a zero byte or is blank, an empty passage, an
-  unknown passage number or a rename that would merge two items, and always for those. It then changes
-  nothing, and gives a true reason. If both of a rename's names are bad, it blames the old one.
+- A sheet follows the four steps under "Reading sheets", ties included. The library always stops, and
+  only when no eligible passage that fits would practise another item.
+
+The last two are proved of the code that chooses a sheet. That this code is handed the caller's
+lesson and limits unchanged is only tested.
+
+**Refusals and panics**
+- A call is refused for just these reasons, and always for them: a name that isn't UTF-8, has a zero
+  byte or is blank, an empty passage, an unknown passage number, or a rename that would merge two items.
+- A refused call changes nothing, and gives a true reason. If both of a rename's names are bad, it
+  blames the old one.
 - No passage, name, lesson or number makes a call panic, which would end the C program. That includes
   reading outside a list. The exceptions are the run-time checks below.
 
