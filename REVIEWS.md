@@ -52,3 +52,53 @@ One slip gets past the proofs. A sheet's main claims and its code both get the t
 limits from `Course.setting`. In a scratch copy where that passed on a least length of 0, and in one
 where it passed on a greatest total of 0, `stet prove` still passed. The tests caught both, and the
 committed code is right.
+
+## 2027-01-07, a second review, at f9fc15f
+**No bug was found.** It looked where the first one didn't, and left out what's called proved.
+
+### What was tried
+All of it went through the C interface of a release build.
+- **Large courses.** 5.4 million calls on 266 courses agreed with a new model. They had up to 200,000
+  words, 70,000 passages and 70 topics on a word, so ties and order were checked in long lists. Some
+  had thousands of renames and unassignments in a row, names that shared their first 130 bytes, a
+  `readiness_Heap`, or calls from a thread other than the one that made them.
+- **Long names.** 217,000 names of up to 1,025 characters were read as Python reads them. Each had an
+  invisible character, a space, an accent, a zero byte or broken UTF-8 at some position, and lay
+  against a page that can't be read. A name of 2 million accents took 0.2 s.
+- **Other ways to call it.** The answers were the same from C99, C++, `-O0`, `-flto`, a static
+  program, a build without readiness_rt.c, a forked child, a thread with 80 KB of stack, and a course
+  that was built before `main`. The address, undefined-behaviour and thread sanitizers reported
+  nothing, though they don't see inside the library's archive.
+- **Memory.** After each of 8,000 questions that ran out of memory in a heap of their own, the course
+  still gave the same answer. Eight threads also did that at once. Five million rounds of renaming,
+  assigning and unassigning used no more memory.
+- **Passages that overlap or repeat,** at New Testament size: clauses, verses inside paragraphs,
+  chapters and books, the whole text twice, and one verse 8,000 times. With these, or with words that
+  are all equally common, a sheet took at most 0.04 s for 20 items and 1.1 s for 1,000. With every run
+  of 12 words as a passage, which is 12 times the size, it took 0.2 s and 1.9 s.
+
+### For the owner to decide
+These follow the tickets or NOTES.md, so they aren't bugs, but each could hurt a teacher. They're
+numbered on from the first review's five, which are still open.
+
+6. **A word that's listed again for revision silently leaves its first lesson.** With one passage,
+   λόγος, teach λόγος in lesson 1 and then in lesson 20, as a program would that loads a textbook's
+   lists in order. Both calls return 1. The passage's first lesson is now 20, lesson 5 footnotes
+   λόγος as a new word and suggests teaching it, and lesson 1's sheet doesn't mention it. For now,
+   the C program has to keep each word's earliest lesson itself. Should `teach` say which lesson an
+   item was in before?
+7. **A passage with a wrong tag can't be withdrawn.** Add λύω with its topic aor left off, and then a
+   corrected copy. Teach λύω in lesson 1 and aor in lesson 9. The wrong copy is suitable at lesson 1
+   with no footnote, and is put on that lesson's sheet. Assigning it to a lesson that's never used
+   keeps it off the real sheets, but it's still listed as suitable. The only cure is to build the
+   course again. Should there be a call to replace or withdraw a passage?
+8. **The same text can be handed out twice.** Add the verse ὁ λόγος and the paragraph ὁ λόγος σάρξ,
+   teach all three words in lesson 1, and assign the verse to it. The sheet has the verse and then
+   the paragraph that contains it. Likewise, if a passage is added twice and one copy is assigned to
+   lesson 1, the other can go on lesson 2's sheet. The library has no texts, so it can't tell. Should
+   README.md warn against passages that overlap?
+9. **A limit that goes below 0 in C becomes no limit.** With only ὁ taught, ὁ λόγος σάρξ needs 2
+   footnotes. With an allowance of -1 it's suitable, and once assigned it's within its allowance. A
+   greatest total of 0 keeps it off the sheet, but -1 puts it on. So a program that passes the room
+   that's left on a page gets an unlimited sheet once the page is overfull. NOTES.md says this, but
+   README.md doesn't. Should it warn the C programmer?
