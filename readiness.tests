@@ -1,6 +1,9 @@
 // Adds a passage that's written like "λόγος:nominative:singular καί".
-fn Course.add(edit self, text: Str) -> PassageNumber {
-  names = text.bytes.words().map(word => word.split(':').list())
+fn Course.add(edit self, text: Str) -> PassageNumber { @add_words(text.words().list()) }
+
+// Takes the words one by one, so that their names can have spaces.
+fn Course.add_words(edit self, words: [Str]) -> PassageNumber {
+  names = words.map(word => word.bytes.split(':').list())
   @add_passage(names.map(tags => TaggedWord { dictionary_form: tags[0], grammar: tags[1..] }))
 }
 
@@ -510,13 +513,13 @@ test "a renamed word is suggested, taught and untaught by its new name" {
   expect course.unteach(:word, "σάρξ, ἡ") == 1 and course.first_lesson(1) is none
 }
 
-test "after a rename, the old name is a different item" {
+test "after a rename, the old name is a different item in a lesson, but not in a passage" {
   var course = corpus_course()
   _ = course.rename(:word, "γίγνομαι", "γίνομαι")
   expect course.teach(:word, "γίγνομαι", 1) == 0 and course.first_lesson(2) == 3
-  expect course.add("γίγνομαι") == 4 and course.first_lesson(4) == 1
-  expect course.teach(:word, "γίνομαι", 5) == 2
-  expect course.first_lesson(2) == 5 and course.first_lesson(4) == 1
+  expect course.add("γίγνομαι") == 4 and course.first_lesson(4) == 3
+  expect course.teach(:word, "γίνομαι", 5) == 3
+  expect course.first_lesson(2) == 5 and course.first_lesson(4) == 5
   expect course.rename(:word, "γίνομαι", "γίγνομαι") fails :name_in_use
 }
 
@@ -595,4 +598,61 @@ test "a topic can take a word's name, and they stay two items" {
   expect course.rename(:topic, "mid", "γίγνομαι") == 2
   expect course.teach(:topic, "γίγνομαι", 1) == 2
   expect course.noted(2, 2) == ["0 new γίγνομαι (aor)"]
+}
+
+// Three lessons, and two passages whose first lessons are 2 and 3.
+fn small_course() -> Course {
+  var course = course_of(["γίγνομαι:aor:mid ἄνθρωπος:nom", "εἰμί:impf λόγος:nom"])
+  for word in ["γίγνομαι", "ἄνθρωπος", "εἰμί", "λόγος"] { _ = course.teach(:word, word, 1) }
+  for (topic, lesson) in [("nom", 1), ("aor", 2), ("mid", 2), ("impf", 3)] {
+    _ = course.teach(:topic, topic, lesson)
+  }
+
+  course
+}
+
+test "a passage that's added after a rename has the renamed topic" {
+  var course = small_course()
+  _ = course.rename(:topic, "aor", "simple past")
+  expect course.add("γίγνομαι:aor:mid ἄνθρωπος:nom") == 2
+  expect course.first_lessons() == [2, 3, 2]
+  expect course.noted(2, 1) == ["0 known γίγνομαι (mid, simple past)"]
+  expect course.teach(:topic, "simple past", 5) == 2
+  expect course.first_lessons() == [5, 3, 5]
+  expect course.rename(:topic, "simple past", "aor") == 2
+}
+
+test "a word's former and present names are one word in a passage, even if the former is taught" {
+  var course = small_course()
+  _ = course.rename(:word, "γίγνομαι", "γίνομαι")
+  expect course.teach(:word, "γίγνομαι", 7) == 0
+  expect course.first_lesson(course.add("γίγνομαι:aor γίνομαι:aor")) == 2
+  expect course.noted(2, 0) == ["0 new γίνομαι (aor)"]
+  expect course.teach(:word, "γίγνομαι", 7) == 0
+}
+
+test "a passage's name keeps its item when another takes it, and a name in between doesn't" {
+  var course = small_course()
+  for (from, to) in [("aor", "past"), ("past", "simple past"), ("impf", "aor")] {
+    _ = course.rename(:topic, from, to)
+  }
+
+  for text in ["λόγος:aor", "λόγος:impf", "λόγος:past"] { _ = course.add(text) }
+  expect course.first_lessons() == [2, 3, 2, 3, none]
+  expect course.noted(2, 1) == ["0 known λόγος (simple past)"]
+  expect course.noted(3, 1) == ["0 known λόγος (aor)"]
+  expect course.noted(4, 1) == ["0 known λόγος (past)"]
+}
+
+test "a refused passage ties no name to an item" {
+  var course = small_course()
+  _ = course.rename(:topic, "aor", "simple past")
+  expect course.add_words(["λόγος:simple past", ""]) fails :bad_tag(BadTag {
+    position: 1,
+    problem: :blank,
+  })
+
+  _ = course.rename(:topic, "simple past", "aor")
+  expect course.add_words(["λόγος:simple past"]) == 2 and course.first_lesson(2) is none
+  expect course.teach(:topic, "aor", 2) == 1
 }
