@@ -48,6 +48,9 @@ data ModelAssignment { number: Int, lesson: Int, allowance: u32 }
 
 data Model {
   passages: List<ModelPassage> = [],
+
+  // The same passages, with the names that they came with.
+  originals: List<ModelPassage> = [],
   word_lessons: Map<Form, Int?> = Map(),
   topic_lessons: Map<Topic, Int?> = Map(),
   assignments: List<ModelAssignment> = [],
@@ -117,6 +120,26 @@ fn Model.uses_word(self, form: Form) -> Bool {
 
 fn Model.uses_topic(self, topic: Topic) -> Bool {
   @passages_with_topic(topic) > 0 or @topic_lessons.get(topic) is some(some(_))
+}
+
+// A name that an earlier passage came with means whatever is now in its place there.
+fn Model.add(edit self, passage: ModelPassage) {
+  var forms = Map<Form, Form>(), topics = Map<Topic, Topic>()
+  for number, original in @originals {
+    for position, word in original.words {
+      now = @passages[number].words[position]
+      forms[word.form] = now.form
+      for at, topic in word.topics { topics[topic] = now.topics[at] }
+    }
+  }
+
+  words = passage.words.map(word => ModelWord {
+    form: forms.get(word.form) else word.form,
+    topics: word.topics.map(topic => topics.get(topic) else topic),
+  })
+
+  @passages.push(ModelPassage { words })
+  @originals.push(passage)
 }
 
 fn Model.replace_words(edit self, replacement: fn(ModelWord) -> ModelWord) {
@@ -291,7 +314,7 @@ fn take_step(edit course: Course, edit model: Model, step: Step, marks: Marks) {
   match step {
     :add(passage) => {
       expect add(edit course, passage, marks, []) == model.passages.size
-      model.passages.push(passage)
+      model.add(passage)
     }
     :add_with_bad_tag(passage) => {
       expect add(edit course, passage, marks, [
@@ -426,24 +449,26 @@ test "a busy lesson's sheets agree with the model" (seed: u64) {
   }
 }
 
-// Random steps soon use every name, and then each rename is refused. So this course has only a few
-// words, and its items are often untaught, which frees their names.
+// Random steps soon use every name, and then each rename is refused. So these add only a few words,
+// and often unteach an item, which frees its name.
+fn renaming_step(edit rng: random.Rng) -> Step {
+  choices: List<LessonChoice?> = [none, none, 2, 3]
+  forms = List.filled_by(2, _ => Form.all[rng.below(Form.all.size)])
+  topics = List.filled_by(2, _ => Topic.all[rng.below(Topic.all.size)])
+  match rng.below(10) {
+    0 => :add(ModelPassage { words: [ModelWord { form: forms[0], topics }] })
+    1 => :assign(rng.below(3), 2 + rng.below(2), rng.below(2))
+    2 | 3 => :move_word(forms[0], choices[rng.below(choices.size)])
+    4 | 5 => :move_topic(topics[0], choices[rng.below(choices.size)])
+    6 | 7 => :rename_word(forms[0], forms[1])
+    else => :rename_topic(topics[0], topics[1])
+  }
+}
+
 test "a course that's often renamed agrees with the model" (seed: u64) {
   var rng = random.new(seed), course = Course.new(), model = Model {}
-  choices: List<LessonChoice?> = [none, none, 2, 3]
   for _ in 0..30 {
-    forms = List.filled_by(2, _ => Form.all[rng.below(Form.all.size)])
-    topics = List.filled_by(2, _ => Topic.all[rng.below(Topic.all.size)])
-    step: Step = match rng.below(10) {
-      0 => :add(ModelPassage { words: [ModelWord { form: forms[0], topics }] })
-      1 => :assign(rng.below(3), 2 + rng.below(2), rng.below(2))
-      2 | 3 => :move_word(forms[0], choices[rng.below(choices.size)])
-      4 | 5 => :move_topic(topics[0], choices[rng.below(choices.size)])
-      6 | 7 => :rename_word(forms[0], forms[1])
-      else => :rename_topic(topics[0], topics[1])
-    }
-
-    take_step(edit course, edit model, step, [])
+    take_step(edit course, edit model, renaming_step(edit rng), [])
     expect course.assigned_readings() == model.assigned_readings()
     for number, passage in model.passages {
       expect course.first_lesson(number) == model.first_lesson(passage)
@@ -453,5 +478,21 @@ test "a course that's often renamed agrees with the model" (seed: u64) {
     expect_same_advice(course, model, lessons[2], 0)
     request = Request { lesson: lessons[3], max_footnotes: 1, min_length: 0, max_total_length: 9 }
     expect_same_sheet(course, model, request)
+  }
+}
+
+// This compares the library with itself, so it doesn't depend on how the model reads a passage.
+test "a passage that's added again reads like the first, whatever came between" (seed: u64) {
+  var rng = random.new(seed), course = Course.new(), model = Model {}
+  for _ in 0..30 {
+    take_step(edit course, edit model, renaming_step(edit rng), [])
+    for number, original in model.originals {
+      var longer = copy course
+      again = add(edit longer, original, [], [])
+      expect longer.first_lesson(again) == longer.first_lesson(number)
+      for lesson in lessons {
+        expect longer.footnotes(again, lesson) == longer.footnotes(number, lesson)
+      }
+    }
   }
 }
