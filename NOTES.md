@@ -1,11 +1,5 @@
 # Notes
 
-## Open question
-- What should a rename do if the new name already belongs to another item of that kind, in a passage
-  or a lesson? The ticket doesn't say. Merging the two could change a lesson, a first lesson or a
-  number of footnotes, and renaming back wouldn't part them, which breaks rules 14 and 15. So it's
-  refused, as `name_in_use`. If the teacher wants to merge two spellings, that needs a call of its own.
-
 ## Rules that always hold
 1. A word counts as known only when its dictionary form and all its grammar have been taught, and
    then it always does.
@@ -34,6 +28,8 @@
 14. Renaming moves nothing in the plan, and changes no passage's first lesson, number of footnotes or
     assignment.
 15. Renaming an item and then renaming it back leaves every answer as it was.
+16. Two passages that came with the same tags always have the same first lesson and footnotes, whatever
+    was renamed between adding them.
 
 ## Other rules
 - Names are UTF-8. They're compared in Unicode NFC, without the white space around them. Accents,
@@ -50,7 +46,7 @@
 - A word that's planned for a later lesson can be suggested. So can one that opens no passage yet, if
   no other does, even if its grammar hasn't been taught. A topic is never suggested.
 - A passage can't be removed, or changed other than by renaming an item, and nothing is saved. The
-  caller builds a new course from its own texts, and repeats its renames.
+  caller builds a new course from its own texts, and repeats its renames at the same points among them.
 - A passage is assigned to one lesson at most, so assigning it again replaces its lesson and allowance.
   It needn't be suitable, and it stays assigned whatever happens to the plan.
 - A passage's own allowance only says whether it's within it in the list of assignments. A sheet
@@ -62,7 +58,9 @@
   sheet meets, or a least length that no passage does. A greatest total of 0 means 0.
 - A name is in use only while a passage or a lesson has it. So one that's in no passage is free for a
   rename once it's untaught.
-- After a rename, the old name is like one that was never used. If it's then taught, or a later passage
-  has it, that's a different item, and renaming back is refused while it's in use.
+- A former name isn't in use, even if a passage came with it. If it's then taught, that's a different
+  item, and renaming back is refused while that's in use.
+- A refused passage ties none of its names to an item.
+- Two names that mean one item are one tag, so words that differ only in those share a footnote.
 - A rename looks for a bad old name first, and then for a bad new one. After that, an old name that
   isn't in use returns 0 and changes nothing, even if the new name is in use.

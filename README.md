@@ -99,8 +99,15 @@ and about 0.1 s for 1,000. Renaming all 5,440 items, one at a time, took 3 ms.
 
 ## Renaming
 A rename only changes a label. Every passage and lesson that had the old name has the new one, and
-later answers show it and are sorted by it. The old name is then like one that was never used, so a
-later passage that has it gets a different item. Both names are read like any other.
+later answers show it and are sorted by it. Both names are read like any other.
+
+A name that an accepted passage came with means the same item in every later passage, whatever that
+item is now called, so the corpus needs no editing. Any other name in a passage means the item that has
+it now, or else a new one. Teaching, unteaching and renaming go by present names only, so a former name
+is free to be taught or given to another item.
+
+**Once a passage has come with a name, no later passage can use it for another item.** If aor is
+renamed to past, and then impf to aor, a passage's aor still means the topic that's now called past.
 
 A name is *in use* if a passage or a lesson has an item of that kind and name. The first row that
 fits says what happens.

@@ -183,8 +183,9 @@ pub proof fn renaming_back_restores_every_answer(
 ) {
   require is_renaming(before, between, item, renamed), is_renaming(between, after, renamed, item)
 
-  // Later changes find the same items, in the same lessons and passages.
+  // Later changes and later passages find the same items, in the same lessons and passages.
   claim after.catalog.items == before.catalog.items
+  claim identical(after.catalog.tags, before.catalog.tags)
   claim every other: Item { after.catalog.find(other) == before.catalog.find(other) }
   claim identical(after.index, before.index) and identical(after.assignments, before.assignments)
 

@@ -12,7 +12,7 @@ import ./core/advice {
 import ./core/assignments {
   AssignedReading, Assignment, Assignments, are_assigned, assigned_readings,
 }
-import ./core/catalog { BadName, Catalog, Item, Kind, problem_with, read_item }
+import ./core/catalog { BadName, Catalog, Item, Kind, only_adds_tags, problem_with, read_item }
 import ./core/index { Index, PassageNumber, is_first_lesson, is_no_later }
 import ./core/passage { Passage, Word, are_footnotes, has_tag, knows }
 import ./core/plan { ItemId, Lesson, is_reached }
@@ -24,8 +24,8 @@ import ./core/sheet {
   Sheet, additions_are_useful, choose_sheet, is_filled, reports_each_item, starts_with_assigned,
 }
 import ./core/tagging {
-  NamedWord, TaggedWord, has_problem, is_read_from, is_tagged_as, is_well_tagged, number_words,
-  read_word,
+  NamedWord, TaggedWord, comes_with, has_problem, is_read_from, is_tagged_as, is_well_tagged,
+  number_words, numbering_keeps_the_tags, read_word,
 }
 
 // The word at this position, counted from 0, has a dictionary form or a topic that can't be read.
@@ -91,18 +91,21 @@ spec fn Course.passages_with(self, item: Item) -> Int {
 export fn Course.new() -> Course {
   claim never panics
   claim result.index.passages.is_empty() and every item: Item { result.lesson_of(item) is none }
-  claim result.assignments.is_empty()
+  claim result.assignments.is_empty() and result.catalog.tags.is_empty()
 
   Course { catalog: Catalog.new(), index: Index.new(), assignments: Map() }
 }
 
 // Adds a passage, given its words in reading order, and returns its number. Passages are numbered
 // from 0 in the order that they're accepted. Nothing of the caller's memory is kept.
+//
+// A name that an accepted passage came with means the same item in every later passage, whatever
+// that item is now called. Any other name means the item that has it now, or else a new one.
 export fn Course.add_passage(edit self, words: [TaggedWord]) -> PassageNumber fails BadPassage {
   claim never panics
   claim if fails { identical(self, old self) }
   claim every item: Item { @lesson_of(item) == (old self).lesson_of(item) }
-  claim (old @catalog.items).is_prefix_of(@catalog.items)
+  claim only_adds_tags(old @catalog, @catalog)
   claim identical(@assignments, old @assignments)
   claim if succeeds {
     result == (old @index.passages).size
@@ -117,12 +120,22 @@ export fn Course.add_passage(edit self, words: [TaggedWord]) -> PassageNumber fa
   claim if succeeds {
     @index.passages[result].words.size == words.size
       and every at, word in @index.passages[result].words {
-        is_tagged_as(word, words[at], @catalog.items)
+        is_tagged_as(word, words[at], @catalog)
       }
   }
 
+  // No other name is tied to an item.
+  claim every tag, _ in @catalog.tags {
+    (old @catalog.tags).has(tag) or any word in words { comes_with(word, tag) }
+  }
+
   named = read_passage(words)
-  @index.add(Passage(number_words(edit @catalog, named)))
+  numbered = number_words(edit @catalog, named)
+  prove every at, word in numbered { is_tagged_as(word, words[at], @catalog) } by {
+    numbering_keeps_the_tags(word, named[at], words[at], @catalog)
+  }
+
+  @index.add(Passage(numbered))
 }
 
 spec fn is_acceptable(words: [TaggedWord]) -> Bool {
@@ -209,10 +222,12 @@ spec fn is_move(before: Course, after: Course, item: Item, lesson: Lesson?) -> B
     })
     and identical(after.index.passages, before.index.passages)
     and before.catalog.items.is_prefix_of(after.catalog.items)
+    and identical(after.catalog.tags, before.catalog.tags)
 }
 
 // Gives a dictionary form or a grammar topic a new name, in every passage and lesson that has it.
-// Returns how many passages have it. The old name is then like one that was never used.
+// Returns how many passages have it. The old name is then free to be taught or given to another
+// item, but if a passage came with it, it still means this item in later passages.
 //
 // If the old name is in no passage and no lesson, this does nothing and returns 0. Otherwise it's
 // refused if another item of that kind has the new name, in a passage or a lesson.
@@ -291,6 +306,7 @@ spec fn is_renaming(before: Course, after: Course, item: Item, renamed: Item) ->
       after.catalog.items[id]
         == if was == item { renamed } else if was == renamed { item } else { was }
     })
+    and identical(after.catalog.tags, before.catalog.tags)
     and identical(after.index, before.index)
     and identical(after.assignments, before.assignments)
 }

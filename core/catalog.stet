@@ -79,14 +79,22 @@ pub fn read_item(kind: Kind, name: [u8]) -> Item fails BadName {
 }
 
 // An item's id is its position in `items`.
-pub type Catalog { pub readonly items: List<Item>, ids: Map<Item, ItemId> }
+pub type Catalog {
+  // The present names, by which the teacher teaches, unteaches and renames.
+  pub readonly items: List<Item>,
+  ids: Map<Item, ItemId>,
+
+  // The names that passages came with. Each keeps its id, whatever that's now called.
+  pub readonly tags: Map<Item, ItemId>,
+}
   claim every id, item in @items { @ids.get(item) == id }
   claim every item, id in @ids { id < @items.size and @items[id] == item }
+  claim every tag, id in @tags { id < @items.size and @items[id].kind == tag.kind }
 
 pub fn Catalog.new() -> Catalog {
-  claim result.items.is_empty()
+  claim result.items.is_empty() and result.tags.is_empty()
 
-  Catalog { items: [], ids: Map() }
+  Catalog { items: [], ids: Map(), tags: Map() }
 }
 
 pub fn Catalog.find(self, item: Item) -> ItemId? {
@@ -102,6 +110,7 @@ pub fn Catalog.find(self, item: Item) -> ItemId? {
 pub fn Catalog.find_or_add(edit self, item: Item) -> ItemId {
   claim result < @items.size and @items[result] == item
   claim @items == if (old @items).has(item) { old @items } else { old @items + [item] }
+  claim identical(@tags, old @tags)
 
   if @find(item) is some(id) { return id }
   id = @items.size
@@ -110,12 +119,36 @@ pub fn Catalog.find_or_add(edit self, item: Item) -> ItemId {
   id
 }
 
+// Returns the id that a name stands for in a passage. The first time, that's the item that has the
+// name now, and after that it never changes.
+pub fn Catalog.find_or_add_tag(edit self, tag: Item) -> ItemId {
+  claim @tags.get(tag) == result and only_adds_tags(old self, self)
+  claim every other: Item { other == tag or @tags.has(other) == (old @tags).has(other) }
+
+  if @tags.get(tag) is some(id) { return id }
+  id = @find_or_add(tag)
+  @tags[tag] = id
+  id
+}
+
+pub spec fn keeps_tags(before: Catalog, after: Catalog) -> Bool {
+  every tag, id in before.tags { after.tags.get(tag) == id }
+}
+
+// Says that no name or tag changed, and that each new tag stands for the item that has its name.
+pub spec fn only_adds_tags(before: Catalog, after: Catalog) -> Bool {
+  before.items.is_prefix_of(after.items)
+    and keeps_tags(before, after)
+    and every tag, id in after.tags { before.tags.has(tag) or after.items[id] == tag }
+}
+
 // Gives an id another name. If a second id had that name, it gets the first one's in exchange, so
 // that no two ids share a name.
 pub fn Catalog.rename(edit self, id: ItemId, renamed: Item) {
-  proved require id < @items.size
+  proved require id < @items.size and @items[id].kind == renamed.kind
 
   claim @items.size == (old @items).size and @items[id] == renamed
+  claim identical(@tags, old @tags)
   claim every other, item in old @items {
     other == id or @items[other] == if item == renamed { (old @items)[id] } else { item }
   }

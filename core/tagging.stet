@@ -1,7 +1,8 @@
 // Turns the words that a caller has tagged with names into words that are tagged with ids.
 
-import ./catalog { BadName, Catalog, Item, means, problem_with, read_item }
+import ./catalog { BadName, Catalog, Item, Kind, means, only_adds_tags, problem_with, read_item }
 import ./passage { Word }
+import ./plan { ItemId }
 
 // One word of a passage, such as λόγον, whose dictionary form is "λόγος" and whose grammar might be
 // "accusative" and "singular". The topics can come in any order, and there may be none.
@@ -28,17 +29,25 @@ pub spec fn is_read_from(named: NamedWord, word: TaggedWord) -> Bool {
     and every at, topic in named.grammar { means(:topic, word.grammar[at], topic) }
 }
 
+// Says whether one of the caller's names is a tag that stands for this id.
+spec fn is_tag_for(kind: Kind, name: [u8], id: ItemId, catalog: Catalog) -> Bool {
+  any tag, tagged in catalog.tags { tagged == id and means(kind, name, tag) }
+}
+
 // Says whether a stored word has the caller's dictionary form, every topic that the caller gave it,
 // and no other topic.
-pub spec fn is_tagged_as(word: Word, tagged: TaggedWord, items: [Item]) -> Bool {
-  word.dictionary_form < items.size
-    and means(:word, tagged.dictionary_form, items[word.dictionary_form])
+pub spec fn is_tagged_as(word: Word, tagged: TaggedWord, catalog: Catalog) -> Bool {
+  is_tag_for(:word, tagged.dictionary_form, word.dictionary_form, catalog)
     and (every id in word.grammar {
-      id < items.size and any name in tagged.grammar { means(:topic, name, items[id]) }
+      any name in tagged.grammar { is_tag_for(:topic, name, id, catalog) }
     })
     and every name in tagged.grammar {
-      any id in word.grammar { id < items.size and means(:topic, name, items[id]) }
+      any id in word.grammar { is_tag_for(:topic, name, id, catalog) }
     }
+}
+
+pub spec fn comes_with(word: TaggedWord, tag: Item) -> Bool {
+  means(:word, word.dictionary_form, tag) or any name in word.grammar { means(:topic, name, tag) }
 }
 
 pub fn read_word(word: TaggedWord) -> NamedWord fails BadName {
@@ -52,39 +61,65 @@ pub fn read_word(word: TaggedWord) -> NamedWord fails BadName {
 }
 
 // Says whether a word has exactly the tags of `named`.
-pub spec fn stands_for(word: Word, named: NamedWord, items: [Item]) -> Bool {
-  word.dictionary_form < items.size
-    and items[word.dictionary_form] == named.dictionary_form
-    and (every id in word.grammar { id < items.size and named.grammar.has(items[id]) })
+pub spec fn stands_for(word: Word, named: NamedWord, catalog: Catalog) -> Bool {
+  catalog.tags.get(named.dictionary_form) == word.dictionary_form
+    and (every id in word.grammar {
+      any topic in named.grammar { catalog.tags.get(topic) == id }
+    })
     and every topic in named.grammar {
-      any id in word.grammar { id < items.size and items[id] == topic }
+      catalog.tags.get(topic) is some(id) and word.grammar.has(id)
     }
 }
 
-fn number_word(edit catalog: Catalog, named: NamedWord) -> Word {
-  claim (old catalog.items).is_prefix_of(catalog.items)
-  claim stands_for(result, named, catalog.items)
+pub proof fn numbering_keeps_the_tags(
+  word: Word,
+  named: NamedWord,
+  tagged: TaggedWord,
+  catalog: Catalog,
+) {
+  require is_read_from(named, tagged), stands_for(word, named, catalog)
 
-  dictionary_form = catalog.find_or_add(named.dictionary_form)
+  claim is_tagged_as(word, tagged, catalog)
+
+  prove every at, topic in named.grammar {
+    catalog.tags.get(topic) is some(id)
+      and word.grammar.has(id)
+      and is_tag_for(:topic, tagged.grammar[at], id, catalog)
+  }
+}
+
+spec fn has_name(named: NamedWord, tag: Item) -> Bool {
+  named.dictionary_form == tag or named.grammar.has(tag)
+}
+
+fn number_word(edit catalog: Catalog, named: NamedWord) -> Word {
+  claim only_adds_tags(old catalog, catalog)
+  claim every tag, _ in catalog.tags { (old catalog.tags).has(tag) or has_name(named, tag) }
+  claim stands_for(result, named, catalog)
+
+  dictionary_form = catalog.find_or_add_tag(named.dictionary_form)
   var grammar = List<Size>()
   for at, topic in named.grammar {
-    invariant (old catalog.items).is_prefix_of(catalog.items)
-    invariant catalog.items.get(dictionary_form) == named.dictionary_form
+    invariant only_adds_tags(old catalog, catalog)
+    invariant every tag, _ in catalog.tags { (old catalog.tags).has(tag) or has_name(named, tag) }
+    invariant catalog.tags.get(named.dictionary_form) == dictionary_form
     invariant grammar.size == at
-    invariant every i, id in grammar {
-      id < catalog.items.size and catalog.items[id] == named.grammar[i]
-    }
+    invariant every i, id in grammar { catalog.tags.get(named.grammar[i]) == id }
 
-    grammar.push(catalog.find_or_add(topic))
+    grammar.push(catalog.find_or_add_tag(topic))
   }
 
   Word(dictionary_form, grammar)
 }
 
 pub fn number_words(edit catalog: Catalog, named: [NamedWord]) -> List<Word> {
-  claim (old catalog.items).is_prefix_of(catalog.items)
+  claim only_adds_tags(old catalog, catalog)
+  claim every tag, _ in catalog.tags {
+    (old catalog.tags).has(tag) or any word in named { has_name(word, tag) }
+  }
+
   claim result.size == named.size
-  claim every at, word in result { stands_for(word, named[at], catalog.items) }
+  claim every at, word in result { stands_for(word, named[at], catalog) }
 
   var words = List<Word>()
   for word in named { words.push(number_word(edit catalog, word)) }
