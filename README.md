@@ -148,6 +148,10 @@ These hold for passages, names and lessons of any size.
 **Passages and names**
 - A passage keeps all of the caller's words, each with exactly the dictionary form and topics that it
   was given. No later call changes them, except that `rename` changes their names.
+- A name that an accepted passage came with means the same item in every later passage. Any other name
+  in a passage means the item that has it now, or else a new one.
+- Two passages that came with the same tags have the same first lesson and footnotes, whatever calls
+  came between them or after them.
 - A name loses only the listed invisible characters, and then the white space around it. The rest is
   put in Unicode's standard form, NFC. So two UTF-8 names that differ only in those invisible
   characters mean the same thing, or get the same refusal.

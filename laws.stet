@@ -120,6 +120,46 @@ pub proof fn a_sheet_does_no_harm(
   }
 }
 
+// `add_passage` claims `came_with`, and every call claims `keeps_passages`, so it stays true.
+pub proof fn a_passage_keeps_its_tags(
+  before: Course,
+  after: Course,
+  number: PassageNumber,
+  words: [TaggedWord],
+) {
+  require before.came_with(number, words), keeps_passages(before, after)
+
+  claim after.came_with(number, words)
+}
+
+// **Rule 16.** Two passages that came with the same tags have the same first lesson and footnotes.
+pub proof fn same_tags_read_alike(
+  course: Course,
+  first: PassageNumber,
+  second: PassageNumber,
+  words: [TaggedWord],
+  lesson: Lesson,
+) {
+  require course.came_with(first, words), course.came_with(second, words)
+
+  claim course.first_lesson(first) == course.first_lesson(second)
+  claim course.footnotes(first, lesson) == course.footnotes(second, lesson)
+
+  (a, b) = (course.index.passages[first], course.index.passages[second])
+  prove every at, word in a.words { word == b.words[at] } by {
+    tags_decide_the_word(word, b.words[at], words[at], course.catalog)
+  }
+
+  prove a.words == b.words
+  prove a.first_positions == b.first_positions
+  one_first_lesson(
+    course.index.first_lessons[first],
+    course.index.first_lessons[second],
+    a,
+    course.index.plan,
+  )
+}
+
 // The new name has the old one's lesson and passages, the old name has none, and no other item is
 // touched.
 pub proof fn a_rename_only_changes_a_label(

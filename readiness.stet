@@ -12,8 +12,10 @@ import ./core/advice {
 import ./core/assignments {
   AssignedReading, Assignment, Assignments, are_assigned, assigned_readings,
 }
-import ./core/catalog { BadName, Catalog, Item, Kind, only_adds_tags, problem_with, read_item }
-import ./core/index { Index, PassageNumber, is_first_lesson, is_no_later }
+import ./core/catalog {
+  BadName, Catalog, Item, Kind, keeps_tags, only_adds_tags, problem_with, read_item,
+}
+import ./core/index { Index, PassageNumber, is_first_lesson, is_no_later, one_first_lesson }
 import ./core/passage { Passage, Word, are_footnotes, has_tag, knows }
 import ./core/plan { ItemId, Lesson, is_reached }
 import ./core/readings {
@@ -25,7 +27,7 @@ import ./core/sheet {
 }
 import ./core/tagging {
   NamedWord, TaggedWord, comes_with, has_problem, is_read_from, is_tagged_as, is_well_tagged,
-  number_words, numbering_keeps_the_tags, read_word,
+  number_words, numbering_keeps_the_tags, read_word, tags_decide_the_word,
 }
 
 // The word at this position, counted from 0, has a dictionary form or a topic that can't be read.
@@ -67,6 +69,24 @@ pub type Course { catalog: Catalog, index: Index, assignments: Assignments }
   }
 
   claim every number, _ in @assignments { number < @index.passages.size }
+
+  // No call changes a passage, or what a name that it came with means in the next.
+  claim every method { keeps_passages(old self, self) }
+
+spec fn keeps_passages(before: Course, after: Course) -> Bool {
+  before.index.passages.size <= after.index.passages.size
+    and (every number, passage in before.index.passages {
+      after.index.passages[number].words == passage.words
+    })
+    and keeps_tags(before.catalog, after.catalog)
+}
+
+// Says whether a passage has all of the caller's words, each with just the tags that it was given.
+spec fn Course.came_with(self, number: PassageNumber, words: [TaggedWord]) -> Bool {
+  number < @index.passages.size
+    and @index.passages[number].words.size == words.size
+    and every at, word in @index.passages[number].words { is_tagged_as(word, words[at], @catalog) }
+}
 
 spec fn has_names(word: Word, items: [Item]) -> Bool {
   word.dictionary_form < items.size
@@ -115,14 +135,7 @@ export fn Course.add_passage(edit self, words: [TaggedWord]) -> PassageNumber fa
 
   claim succeeds == is_acceptable(words)
   claim if fails refusal { is_reason(refusal, words) }
-
-  // The passage has all of the caller's words, each with just the tags that the caller gave it.
-  claim if succeeds {
-    @index.passages[result].words.size == words.size
-      and every at, word in @index.passages[result].words {
-        is_tagged_as(word, words[at], @catalog)
-      }
-  }
+  claim if succeeds { @came_with(result, words) }
 
   // No other name is tied to an item.
   claim every tag, _ in @catalog.tags {

@@ -41,6 +41,17 @@ pub spec fn is_first_lesson(first: Lesson?, passage: Passage, plan: Plan) -> Boo
   }
 }
 
+pub proof fn one_first_lesson(a: Lesson?, b: Lesson?, passage: Passage, plan: Plan) {
+  require is_first_lesson(a, passage, plan), is_first_lesson(b, passage, plan)
+
+  claim a == b
+
+  prove every lesson: Lesson { is_reached(a, lesson) == is_reached(b, lesson) }
+
+  if a is some(lesson) { prove is_reached(a, lesson) == is_reached(b, lesson) }
+  if b is some(lesson) { prove is_reached(a, lesson) == is_reached(b, lesson) }
+}
+
 // None stands for never, which is later than any lesson.
 pub spec fn is_no_later(a: Lesson?, b: Lesson?) -> Bool {
   if b is some(lesson) { is_reached(a, lesson) } else { true }

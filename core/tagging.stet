@@ -1,7 +1,7 @@
 // Turns the words that a caller has tagged with names into words that are tagged with ids.
 
 import ./catalog { BadName, Catalog, Item, Kind, means, only_adds_tags, problem_with, read_item }
-import ./passage { Word }
+import ./passage { Word, same_tags_make_the_same_word }
 import ./plan { ItemId }
 
 // One word of a passage, such as λόγον, whose dictionary form is "λόγος" and whose grammar might be
@@ -44,6 +44,14 @@ pub spec fn is_tagged_as(word: Word, tagged: TaggedWord, catalog: Catalog) -> Bo
     and every name in tagged.grammar {
       any id in word.grammar { is_tag_for(:topic, name, id, catalog) }
     }
+}
+
+pub proof fn tags_decide_the_word(a: Word, b: Word, tagged: TaggedWord, catalog: Catalog) {
+  require is_tagged_as(a, tagged, catalog), is_tagged_as(b, tagged, catalog)
+
+  claim a == b
+
+  same_tags_make_the_same_word(a, b)
 }
 
 pub spec fn comes_with(word: TaggedWord, tag: Item) -> Bool {
