@@ -656,3 +656,9 @@ test "a refused passage ties no name to an item" {
   expect course.add_words(["λόγος:simple past"]) == 2 and course.first_lesson(2) is none
   expect course.teach(:topic, "aor", 2) == 1
 }
+
+test "renaming a mistyped word is refused, so there's nothing to undo" {
+  var course = small_course()
+  expect course.rename(:word, "γινομαι", "γίγνομαι") fails _
+  expect course.answers() == small_course().answers()
+}
