@@ -1,6 +1,6 @@
 // What a teacher can count on when she compares her course before and after a change. `teach`
 // claims `is_move`, `assign` and `unassign` claim `is_reassignment`, and `rename` claims
-// `is_renaming` of an item that's in use, so these hold of each call that they accept.
+// `is_renaming`, so these hold of each call that they accept.
 
 part of readiness
 

@@ -662,3 +662,33 @@ test "renaming a mistyped word is refused, so there's nothing to undo" {
   expect course.rename(:word, "γινομαι", "γίγνομαι") fails _
   expect course.answers() == small_course().answers()
 }
+
+// The next test has each of these topics in a passage and a lesson, in only one of them, or in
+// neither.
+type Trial = aor | impf | unplanned | unread | untaught | unknown
+
+test "any rename that's accepted can be undone by swapping its names" (
+  earlier: List<(Trial, Trial)>,
+  from: Trial,
+  to: Trial,
+) {
+  var course = small_course()
+  _ = course.add("λόγος:unplanned")
+  for topic in ["unread", "untaught"] { _ = course.teach(:topic, topic, 2) }
+  _ = course.unteach(:topic, "untaught")
+  for (a, b) in earlier {
+    _ = course.rename(:topic, a.name, b.name) catch _ { continue }
+  }
+
+  var undone = copy course
+  count = undone.rename(:topic, from.name, to.name) catch _ { return }
+  expect undone.rename(:topic, to.name, from.name) == count
+  expect undone.answers() == course.answers()
+
+  // Later passages are read as they would have been.
+  for topic in Trial.all {
+    expect undone.add("λόγος:{topic.name}") == course.add("λόγος:{topic.name}")
+  }
+
+  expect undone.answers() == course.answers()
+}
