@@ -27,7 +27,8 @@
     of assignments is never out of date.
 14. Renaming moves nothing in the plan, and changes no passage's first lesson, number of footnotes or
     assignment.
-15. Renaming an item and then renaming it back leaves every answer as it was.
+15. Any rename that's accepted can be undone straight away by swapping its names, and every answer is
+    then as it was, for later passages too.
 16. Two passages that came with the same tags always have the same first lesson and footnotes, whatever
     was renamed between adding them.
 
@@ -62,5 +63,3 @@
   item, and renaming back is refused while that's in use.
 - A refused passage ties none of its names to an item.
 - Two names that mean one item are one tag, so words that differ only in those share a footnote.
-- A rename looks for a bad old name first, and then for a bad new one. After that, an old name that
-  isn't in use returns 0 and changes nothing, even if the new name is in use.

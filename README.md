@@ -109,14 +109,14 @@ is free to be taught or given to another item.
 **Once a passage has come with a name, no later passage can use it for another item.** If aor is
 renamed to past, and then impf to aor, a passage's aor still means the topic that's now called past.
 
-A name is *in use* if a passage or a lesson has an item of that kind and name. The first row that
-fits says what happens.
+A name is *in use* if a passage or a lesson has an item of that kind with that present name. The first
+row that fits says what happens.
 
 | If | Then |
 |-|-|
 | The old name is bad | It's refused as `bad_old_name`, with the reason |
 | The new name is bad | It's refused as `bad_new_name`, with the reason |
-| The old name isn't in use | Nothing changes, and it returns 0 |
+| The old name isn't in use | It's refused as `old_name_not_in_use` |
 | They're the same name | Nothing changes, and it returns how many passages have it |
 | The new name is in use | It's refused as `name_in_use`, since two items are never merged |
 | Otherwise | The item is renamed, and it returns how many passages have it, which may be 0 |
@@ -179,9 +179,8 @@ These hold for passages, names and lessons of any size.
 - A rename gives the new name the old one's lesson and passages, and leaves the old name with none.
   Every other name keeps its own, and the count that's returned is right.
 - It changes no passage's first lesson, number of footnotes or assignment.
-- An item that has just been renamed can always be renamed back, and every answer is then as it was.
-- If the old name isn't in use, nothing changes. There's then nothing to undo, and swapping the two
-  names would rename any item that already had the new one.
+- Any rename that's accepted can be undone straight away by swapping its names. Every answer is then
+  as it was, and each name in a later passage means what it would have.
 
 **Assignments**
 - Assigning or unassigning a passage changes only its own assignment, and no first lesson, footnote,
@@ -205,7 +204,8 @@ lesson and limits unchanged is only tested.
 
 **Refusals and panics**
 - A call is refused for just these reasons, and always for them: a name that isn't UTF-8, has a zero
-  byte or is blank, an empty passage, an unknown passage number, or a rename that would merge two items.
+  byte or is blank, an empty passage, an unknown passage number, or a rename whose old name isn't in
+  use or that would merge two items.
 - A refused call changes nothing, and gives a true reason. If both of a rename's names are bad, it
   blames the old one.
 - No passage, name, lesson or number makes a call panic, which would end the C program. That includes

@@ -35,8 +35,13 @@ pub data BadTag { position: Size, problem: BadName }
 
 pub type BadPassage = no_words | bad_tag(BadTag)
 
-// `name_in_use` means that another item of that kind has the new name, in a passage or a lesson.
-pub type BadRename = bad_old_name(BadName) | bad_new_name(BadName) | name_in_use
+// A name is in use if an item of that kind has it now, and is in a passage or a lesson.
+// `name_in_use` is about the new name.
+pub type BadRename =
+  | bad_old_name(BadName)
+  | bad_new_name(BadName)
+  | name_in_use
+  | old_name_not_in_use
 
 pub data NoSuchPassage { number: Int }
 
@@ -242,8 +247,8 @@ spec fn is_move(before: Course, after: Course, item: Item, lesson: Lesson?) -> B
 // Returns how many passages have it. The old name is then free to be taught or given to another
 // item, but if a passage came with it, it still means this item in later passages.
 //
-// If the old name is in no passage and no lesson, this does nothing and returns 0. Otherwise it's
-// refused if another item of that kind has the new name, in a passage or a lesson.
+// It's refused if the old name is in no passage and no lesson, or else if another item of that kind
+// has the new name, in a passage or a lesson.
 export fn Course.rename(edit self, kind: Kind, old_name: [u8], new_name: [u8]) -> Size
     fails BadRename {
   claim never panics
@@ -258,7 +263,13 @@ export fn Course.rename(edit self, kind: Kind, old_name: [u8], new_name: [u8]) -
   claim identical(@index, old @index) and identical(@assignments, old @assignments)
 
   claim if read_item(kind, old_name) returns item and read_item(kind, new_name) returns renamed {
-    fails == (old self).would_merge(item, renamed)
+    if not (old self).is_in_use(item) {
+      fails :old_name_not_in_use
+    } else if (old self).would_merge(item, renamed) {
+      fails :name_in_use
+    } else {
+      succeeds
+    }
   }
 
   // **Rule 15.** Whatever is accepted is a real renaming, which laws.stet shows can be undone.
@@ -270,7 +281,7 @@ export fn Course.rename(edit self, kind: Kind, old_name: [u8], new_name: [u8]) -
 
   item = read_item(kind, old_name) catch problem { fail :bad_old_name(problem) }
   renamed = read_item(kind, new_name) catch problem { fail :bad_new_name(problem) }
-  id = @find_in_use(item) else return 0
+  id = @find_in_use(item) else fail :old_name_not_in_use
 
   // Merging two items could change what's readable, and renaming back wouldn't part them.
   if renamed != item and @find_in_use(renamed) is not none { fail :name_in_use }
@@ -301,7 +312,8 @@ spec fn is_rename_reason(refusal: BadRename, old_name: [u8], new_name: [u8]) -> 
   match refusal {
     :bad_old_name(problem) => problem_with(old_name) == problem
     :bad_new_name(problem) => problem_with(old_name) is none and problem_with(new_name) == problem
-    :name_in_use => problem_with(old_name) is none and problem_with(new_name) is none
+    :name_in_use | :old_name_not_in_use =>
+      problem_with(old_name) is none and problem_with(new_name) is none
   }
 }
 

@@ -546,14 +546,14 @@ test "an assignment outlasts a rename, and renaming back restores every answer" 
 
 test "renaming an unused name, or a name to itself, changes nothing" {
   var course = corpus_course()
-  expect course.rename(:word, "nom", "nominative") == 0
+  expect course.rename(:word, "nom", "nominative") fails :old_name_not_in_use
   expect course.rename(:word, "λόγος", " λόγος\u{200b}") == 3
   expect course.noted(3, 0) == ["0 new ὁ (nom)", "1 new λόγος (nom)"]
 
   // With nothing to rename, it doesn't matter that the new name is in use.
   _ = course.teach(:word, "ἀμήν", 1)
   _ = course.unteach(:word, "ἀμήν")
-  expect course.rename(:word, each("κόσμος", "ἀμήν"), "λόγος") == 0
+  expect course.rename(:word, each("κόσμος", "ἀμήν"), "λόγος") fails :old_name_not_in_use
   expect course.answers() == corpus_course().answers()
 }
 
@@ -659,8 +659,25 @@ test "a refused passage ties no name to an item" {
 
 test "renaming a mistyped word is refused, so there's nothing to undo" {
   var course = small_course()
-  expect course.rename(:word, "γινομαι", "γίγνομαι") fails _
+  expect course.rename(:word, "γινομαι", "γίγνομαι") fails :old_name_not_in_use
+  expect course.rename(:word, "γινομαι", "γινομαι") fails :old_name_not_in_use
+  expect course.rename(:word, "nom", "nominative") fails :old_name_not_in_use
+  expect course.rename(:word, "κόσμος", " ") fails :bad_new_name(:blank)
   expect course.answers() == small_course().answers()
+}
+
+test "a word that's only in a lesson can be renamed until it's untaught" {
+  var course = small_course()
+  _ = course.teach(:word, "φώς", 2)
+  expect course.rename(:word, "φώς", "φῶς") == 0
+  _ = course.unteach(:word, "φῶς")
+  expect course.rename(:word, "φῶς", "φώς") fails :old_name_not_in_use
+}
+
+test "a former name can't be renamed, though a passage came with it" {
+  var course = small_course()
+  _ = course.rename(:topic, "aor", "simple past")
+  expect course.rename(:topic, "aor", each("simple past", "past")) fails :old_name_not_in_use
 }
 
 // The next test has each of these topics in a passage and a lesson, in only one of them, or in

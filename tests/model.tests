@@ -283,7 +283,12 @@ fn move_topic(edit course: Course, edit model: Model, topic: Topic, marks: Marks
 // The model has no ids, so it writes the new name into every passage and lesson that had the old.
 fn rename_word(edit course: Course, edit model: Model, from: Form, to: Form, marks: Marks) {
   (old_name, new_name) = (with_marks(from.name, marks), with_marks(to.name, marks.reversed()))
-  if from != to and model.uses_word(from) and model.uses_word(to) {
+  if not model.uses_word(from) {
+    expect course.rename(:word, old_name, new_name) fails :old_name_not_in_use
+    return
+  }
+
+  if from != to and model.uses_word(to) {
     expect course.rename(:word, old_name, new_name) fails :name_in_use
     return
   }
@@ -295,7 +300,12 @@ fn rename_word(edit course: Course, edit model: Model, from: Form, to: Form, mar
 
 fn rename_topic(edit course: Course, edit model: Model, from: Topic, to: Topic, marks: Marks) {
   (old_name, new_name) = (with_marks(from.name, marks), with_marks(to.name, marks.reversed()))
-  if from != to and model.uses_topic(from) and model.uses_topic(to) {
+  if not model.uses_topic(from) {
+    expect course.rename(:topic, old_name, new_name) fails :old_name_not_in_use
+    return
+  }
+
+  if from != to and model.uses_topic(to) {
     expect course.rename(:topic, old_name, new_name) fails :name_in_use
     return
   }

@@ -81,6 +81,8 @@ static void rename_item(readiness_Course *course, readiness_Kind kind, const cha
   readiness_IntOrBadRename uses = readiness_Course_rename(course, kind, bytes(old_name), bytes(new_name));
   if (uses.kind == readiness_IntOrBadRename_ok) {
     printf("\nRenamed %s to %s, in %lld passages\n", old_name, new_name, (long long)uses.ok);
+  } else if (uses.failed.kind == readiness_BadRename_old_name_not_in_use) {
+    printf("\nCan't rename %s, since no passage or lesson has it\n", old_name);
   } else {
     EXPECT(uses.failed.kind == readiness_BadRename_name_in_use);
     printf("\nCan't rename %s to %s, since that name is in use\n", old_name, new_name);
@@ -194,6 +196,7 @@ int main(void) {
   teach(&course, (Teaching){3, readiness_Kind_word, "ἀγάπη"});
   print_assignments(&course);
 
+  rename_item(&course, readiness_Kind_topic, "imperfet", "past continuous");
   rename_item(&course, readiness_Kind_topic, "imperfect", "present");
   rename_item(&course, readiness_Kind_topic, "imperfect", "past continuous");
   print_passage(&course, 1, 1);

@@ -34,6 +34,8 @@ The sheet for lesson 2, with 9 words:
 Assigned, with ἀγάπη moved to lesson 3:
   1 John 4:8b  lesson 2, footnotes 1, over its allowance
 
+Can't rename imperfet, since no passage or lesson has it
+
 Can't rename imperfect to present, since that name is in use
 
 Renamed imperfect to past continuous, in 2 passages

@@ -8,7 +8,8 @@ enum { NEVER = -1 };
 _Static_assert(readiness_BadName_not_utf8 == 0 && readiness_BadName_blank == 1 && readiness_BadName_zero_byte == 2,
                "a reason's number changed");
 _Static_assert(readiness_BadRename_bad_old_name == 0 && readiness_BadRename_bad_new_name == 1 &&
-               readiness_BadRename_name_in_use == 2, "a reason's number changed");
+               readiness_BadRename_name_in_use == 2 && readiness_BadRename_old_name_not_in_use == 3,
+               "a reason's number changed");
 
 static readiness_IntOrBadPassage add(readiness_Course *course, const readiness_TaggedWord *words, size_t count) {
   return readiness_Course_add_passage(course, (readiness_TaggedWordSlice){words, count});
@@ -176,6 +177,9 @@ static void a_refused_rename_says_why(readiness_Course *course) {
 
   refused = rename_word(course, "λόγος", "καί");
   EXPECT(refused.kind == readiness_IntOrBadRename_failed && refused.failed.kind == readiness_BadRename_name_in_use);
+
+  refused = rename_word(course, "λογος", "λόγος");
+  EXPECT(refused.kind == readiness_IntOrBadRename_failed && refused.failed.kind == readiness_BadRename_old_name_not_in_use);
 }
 
 static void names_are_copied(readiness_Course *course) {
