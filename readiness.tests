@@ -709,3 +709,20 @@ test "any rename that's accepted can be undone by swapping its names" (
 
   expect undone.answers() == course.answers()
 }
+
+test "a topic is taught by its name, whatever white space is between the words" {
+  var course = small_course()
+  _ = course.rename(:topic, "aor", "simple past")
+  expect course.teach(:topic, "simple\u{a0}past", 5) == 1 and course.first_lesson(0) == 5
+  expect course.teach(:topic, "simple \u{200b}\tpast", 6) == 1 and course.first_lesson(0) == 6
+  expect course.teach(:topic, "simple\u{200b}past", 7) == 0 and course.first_lesson(0) == 6
+}
+
+test "renames, passages and results have one space for any white space inside a name" {
+  var course = small_course()
+  _ = course.rename(:topic, "aor", "simple  past")
+  expect course.noted(0, 1) == ["0 known γίγνομαι (mid, simple past)"]
+  expect course.rename(:topic, "impf", "simple\u{2009}past") fails :name_in_use
+  expect course.add_words(["οὐ μή", "οὐ\u{a0}μή", "οὐμή"]) == 2
+  expect course.noted(2, 1) == ["0 new οὐ μή (none)", "2 new οὐμή (none)"]
+}
