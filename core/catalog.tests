@@ -1,4 +1,4 @@
-import ../tests/marks { Marks, invisibles, with_marks }
+import ../tests/marks { Gap, Marks, invisibles, spaces, with_gaps, with_marks }
 
 fn word(name: Str) -> Item { read_item(:word, name) }
 
@@ -14,7 +14,7 @@ test "a breathing, an accent and an iota subscript can be typed apart from their
 
 // NFKC would change each of these, and so merge two names that a corpus keeps apart.
 test "a homograph's raised number, a letter's other shape and a spacing accent are kept" {
-  name = each("δέω²", "\u{3d0}ίος", "λόγο\u{3f2}", "δ\u{1fbd}", "aorist\u{a0}passive")
+  name = each("δέω²", "\u{3d0}ίος", "λόγο\u{3f2}", "δ\u{1fbd}")
   expect read_item(each(Kind.all), name).name == name
 }
 
@@ -43,6 +43,24 @@ test "invisible characters change no name" (kind: Kind, typed: List<Piece>, mark
   expect read_item(kind, with_marks(plain, marks)) == item
 }
 
+test "any white space between a name's words is one space" (
+  kind: Kind,
+  typed: List<Piece>,
+  gap: Gap,
+  marks: Marks,
+) {
+  plain = typed.map(piece => piece.text).join("")
+  words = unicode.words(plain)
+  if words.is_empty() { return }
+  expect read_item(kind, with_marks(with_gaps(plain, gap), marks)).name
+    == unicode.nfc(words.join(" "))
+}
+
+test "the white space that's dropped around a name is one space inside it" {
+  gap = "{each(spaces)}{each(spaces)}"
+  expect word("{gap}ὁ{gap}ὤν{gap}").name == "ὁ ὤν"
+}
+
 test "a zero byte is refused anywhere, unless the name isn't UTF-8" (
   kind: Kind,
   before: Text,
@@ -54,12 +72,14 @@ test "a zero byte is refused anywhere, unless the name isn't UTF-8" (
   expect read_item(kind, concat([name, [0xff]])) fails :not_utf8
 }
 
-test "just the listed characters are ignored, and NFC never makes one of them" {
+test "just the listed characters are ignored or become a space, and NFC never makes one of them" {
   for code in 1..=0x10ffff {
     c = Char.of(u32(code)) else continue
     name = word("α{c}β").name
-    expect name == if invisibles.has(c) { "αβ" } else { unicode.nfc("α{c}β") }
+    expect name
+      == if invisibles.has(c) { "αβ" } else if spaces.has(c) { "α β" } else { unicode.nfc("α{c}β") }
     expect not name.char_list().any(kept => invisibles.has(kept))
+    expect name.char_list().any(kept => spaces.has(kept)) == spaces.has(c)
   }
 }
 

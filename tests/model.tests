@@ -1,6 +1,6 @@
 // Compares the library with a slow model that's written from the spec's words. The model keeps no
 // index, and finds the next word by trying each one. Only the library sees the invisible characters
-// in a step's names, so they mustn't change any answer.
+// and the odd white space in a step's names, so they mustn't change any answer.
 
 import random
 import ../readiness { BadPassage, Course, NoSuchPassage }
@@ -9,13 +9,23 @@ import ../core/catalog { Item, Kind }
 import ../core/setting { Request }
 import ../core/sheet { Sheet, SheetPassage, UnpractisedItem }
 import ../core/tagging { TaggedWord }
-import ./marks { Marks, with_marks }
+import ./marks { Gap, Marks, with_gaps, with_marks }
 
 // There are few of each, so that random steps often meet.
-type Form = logos | theos | kai | lego
+type Form = logos | theos | kai | ou_me
 
 // There are enough for a participle. Two begin alike, and one has the name of a word.
 type Topic = dative | plural | aorist | passive | third_declension_i | third_declension_u | kai
+
+fn Form.text(self) -> Text { @name.replace("_", " ") }
+fn Topic.text(self) -> Text { @name.replace("_", " ") }
+
+// How a step's names are typed.
+data Typing { marks: Marks = [], gap: Gap = [0] }
+
+fn Typing.typed(self, name: Str) -> Text { with_marks(with_gaps(name, @gap), @marks) }
+
+fn Typing.reversed(self) -> Typing { Typing { marks: @marks.reversed(), gap: @gap.reversed() } }
 
 // These are in order, and include the lowest and the highest that a caller can pass.
 const lessons: List<Int> = [Int.min_value(), -1, 1, 2, Int.max_value()]
@@ -42,7 +52,7 @@ type Step =
   | rename_word(Form, Form)
   | rename_topic(Topic, Topic)
 
-type Steps = List<(Step, Marks)> where it.size <= 30
+type Steps = List<(Step, Typing)> where it.size <= 30
 
 data ModelAssignment { number: Int, lesson: Int, allowance: u32 }
 
@@ -159,7 +169,7 @@ fn Model.next_word(self, lesson: Int, allowance: Int) -> (Text, (Int, Int, Int))
     )
 
     if best is some((_, best_gain)) and gain <= best_gain { continue }
-    best = (word.form.name, gain)
+    best = (word.form.text(), gain)
   }
 
   best
@@ -188,15 +198,15 @@ fn Model.assigned_readings(self) -> List<AssignedReading> {
 fn Model.items(self, lesson: Int) -> List<Item> {
   words = Form.all.filter(form => @word_lessons.get(form) is some(some(at)) and at == lesson)
   topics = Topic.all.filter(topic => @topic_lessons.get(topic) is some(some(at)) and at == lesson)
-  words.map(form => "{form.name}").sorted().map(name => Item { kind: :word, name })
-    + topics.map(topic => "{topic.name}").sorted().map(name => Item { kind: :topic, name })
+  words.map(form => form.text()).sorted().map(name => Item { kind: :word, name })
+    + topics.map(topic => topic.text()).sorted().map(name => Item { kind: :topic, name })
 }
 
 fn Model.practises(self, number: Int, item: Item, lesson: Int) -> Bool {
   @passages[number].words.any(word => {
     has_item = match item.kind {
-      :word => word.form.name == item.name
-      :topic => word.topics.any(topic => topic.name == item.name)
+      :word => word.form.text() == item.name
+      :topic => word.topics.any(topic => topic.text() == item.name)
     }
 
     has_item and @knows(word, lesson)
@@ -257,9 +267,9 @@ fn Model.sheet(self, request: Request) -> Sheet {
 }
 
 // Adds a passage's words, followed by `ending`.
-fn add(edit course: Course, passage: ModelPassage, marks: Marks, ending: [TaggedWord]) -> Int {
-  forms = passage.words.map(word => with_marks(word.form.name, marks))
-  names = passage.words.map(word => word.topics.map(topic => with_marks(topic.name, marks)))
+fn add(edit course: Course, passage: ModelPassage, typing: Typing, ending: [TaggedWord]) -> Int {
+  forms = passage.words.map(word => typing.typed(word.form.text()))
+  names = passage.words.map(word => word.topics.map(topic => typing.typed(topic.text())))
   topics = names.map(grammar => grammar.map(name => name.bytes))
   var words = List<TaggedWord>()
   for at, form in forms {
@@ -274,15 +284,15 @@ fn move(edit course: Course, kind: Kind, name: Str, to: Int?) -> Int {
   if to is some(lesson) { course.teach(kind, name, lesson) } else { course.unteach(kind, name) }
 }
 
-fn move_topic(edit course: Course, edit model: Model, topic: Topic, marks: Marks, to: Int?) {
-  expect move(edit course, :topic, with_marks(topic.name, marks), to)
+fn move_topic(edit course: Course, edit model: Model, topic: Topic, typing: Typing, to: Int?) {
+  expect move(edit course, :topic, typing.typed(topic.text()), to)
     == model.passages_with_topic(topic)
   model.topic_lessons[topic] = to
 }
 
 // The model has no ids, so it writes the new name into every passage and lesson that had the old.
-fn rename_word(edit course: Course, edit model: Model, from: Form, to: Form, marks: Marks) {
-  (old_name, new_name) = (with_marks(from.name, marks), with_marks(to.name, marks.reversed()))
+fn rename_word(edit course: Course, edit model: Model, from: Form, to: Form, typing: Typing) {
+  (old_name, new_name) = (typing.typed(from.text()), typing.reversed().typed(to.text()))
   if not model.uses_word(from) {
     expect course.rename(:word, old_name, new_name) fails :old_name_not_in_use
     return
@@ -298,8 +308,8 @@ fn rename_word(edit course: Course, edit model: Model, from: Form, to: Form, mar
   if model.word_lessons.swap_remove(from) is some(some(lesson)) { model.word_lessons[to] = lesson }
 }
 
-fn rename_topic(edit course: Course, edit model: Model, from: Topic, to: Topic, marks: Marks) {
-  (old_name, new_name) = (with_marks(from.name, marks), with_marks(to.name, marks.reversed()))
+fn rename_topic(edit course: Course, edit model: Model, from: Topic, to: Topic, typing: Typing) {
+  (old_name, new_name) = (typing.typed(from.text()), typing.reversed().typed(to.text()))
   if not model.uses_topic(from) {
     expect course.rename(:topic, old_name, new_name) fails :old_name_not_in_use
     return
@@ -320,31 +330,31 @@ fn rename_topic(edit course: Course, edit model: Model, from: Topic, to: Topic, 
   }
 }
 
-fn take_step(edit course: Course, edit model: Model, step: Step, marks: Marks) {
+fn take_step(edit course: Course, edit model: Model, step: Step, typing: Typing) {
   match step {
     :add(passage) => {
-      expect add(edit course, passage, marks, []) == model.passages.size
+      expect add(edit course, passage, typing, []) == model.passages.size
       model.add(passage)
     }
     :add_with_bad_tag(passage) => {
-      expect add(edit course, passage, marks, [
-        TaggedWord { dictionary_form: with_marks(" ", marks), grammar: [] },
+      expect add(edit course, passage, typing, [
+        TaggedWord { dictionary_form: typing.typed(" "), grammar: [] },
       ]) fails BadPassage.bad_tag(_)
     }
     :move_word(form, choice) => {
       to = choice.map(at => lessons[at])
-      expect move(edit course, :word, with_marks(form.name, marks), to) == model.passages_with(form)
+      expect move(edit course, :word, typing.typed(form.text()), to) == model.passages_with(form)
       model.word_lessons[form] = to
     }
     :move_with_zero_byte(form, choice) => {
-      name = with_marks("{form.name}\u{0}", marks)
+      name = typing.typed("{form.text()}\u{0}")
       expect move(edit course, :word, name, choice.map(at => lessons[at])) fails :zero_byte
     }
     :move_topic(topic, choice) =>
-      move_topic(edit course, edit model, topic, marks, choice.map(at => lessons[at]))
+      move_topic(edit course, edit model, topic, typing, choice.map(at => lessons[at]))
     :move_all_topics(choice) => {
       for topic in Topic.all {
-        move_topic(edit course, edit model, topic, marks, lessons[choice])
+        move_topic(edit course, edit model, topic, typing, lessons[choice])
       }
     }
     :assign(number, _, _) if model.passages.get(number) is none => {
@@ -365,8 +375,8 @@ fn take_step(edit course: Course, edit model: Model, step: Step, marks: Marks) {
       course.unassign(number)
       model.assignments.retain(assigned => assigned.number != number)
     }
-    :rename_word(from, to) => rename_word(edit course, edit model, from, to, marks)
-    :rename_topic(from, to) => rename_topic(edit course, edit model, from, to, marks)
+    :rename_word(from, to) => rename_word(edit course, edit model, from, to, typing)
+    :rename_topic(from, to) => rename_topic(edit course, edit model, from, to, typing)
   }
 }
 
@@ -378,9 +388,9 @@ fn expect_same_footnotes(course: Course, model: Model, number: Int, lesson: Int)
     word = passage.words[note.position]
     new_topics =
       Topic.all.filter(topic => word.topics.has(topic) and not model.has_topic(topic, lesson))
-    expect note.dictionary_form == word.form.name
+    expect note.dictionary_form == word.form.text()
     expect note.is_new_word == not model.has_word(word.form, lesson)
-    expect note.new_grammar == new_topics.map(topic => "{topic.name}").sorted()
+    expect note.new_grammar == new_topics.map(topic => topic.text()).sorted()
   }
 }
 
@@ -406,8 +416,8 @@ fn expect_same_sheet(course: Course, model: Model, request: Request) {
 
 test "a course agrees with the model" (steps: Steps) {
   var course = Course.new(), model = Model {}
-  for (step, marks) in steps {
-    take_step(edit course, edit model, step, marks)
+  for (step, typing) in steps {
+    take_step(edit course, edit model, step, typing)
     for number, passage in model.passages {
       expect course.first_lesson(number) == model.first_lesson(passage)
     }
@@ -447,7 +457,7 @@ test "a busy lesson's sheets agree with the model" (seed: u64) {
     steps.push(:assign(rng.below(6), 2 + rng.below(3), rng.below(5)))
   }
 
-  for step in steps { take_step(edit course, edit model, step, []) }
+  for step in steps { take_step(edit course, edit model, step, Typing {}) }
 
   for max_total_length in [u64(rng.below(6)), u64(rng.below(16)), u64.max_value()] {
     expect_same_sheet(course, model, Request {
@@ -478,7 +488,7 @@ fn renaming_step(edit rng: random.Rng) -> Step {
 test "a course that's often renamed agrees with the model" (seed: u64) {
   var rng = random.new(seed), course = Course.new(), model = Model {}
   for _ in 0..30 {
-    take_step(edit course, edit model, renaming_step(edit rng), [])
+    take_step(edit course, edit model, renaming_step(edit rng), Typing {})
     expect course.assigned_readings() == model.assigned_readings()
     for number, passage in model.passages {
       expect course.first_lesson(number) == model.first_lesson(passage)
@@ -495,10 +505,10 @@ test "a course that's often renamed agrees with the model" (seed: u64) {
 test "a passage that's added again reads like the first, whatever came between" (seed: u64) {
   var rng = random.new(seed), course = Course.new(), model = Model {}
   for _ in 0..30 {
-    take_step(edit course, edit model, renaming_step(edit rng), [])
+    take_step(edit course, edit model, renaming_step(edit rng), Typing {})
     for number, original in model.originals {
       var longer = copy course
-      again = add(edit longer, original, [], [])
+      again = add(edit longer, original, Typing {}, [])
       expect longer.first_lesson(again) == longer.first_lesson(number)
       for lesson in lessons {
         expect longer.footnotes(again, lesson) == longer.footnotes(number, lesson)
