@@ -16,8 +16,8 @@
 7. A call that's refused changes nothing, and says why.
 8. No passage, name, lesson or number ends the caller's program, as long as there's memory for it.
 9. Putting any of the invisible characters that README.md lists into a name, between its characters or
-   at either end, never changes any answer. No other character is ignored, apart from the white space
-   around a name.
+   at either end, never changes any answer. No other character is ignored, apart from white space, as
+   README.md says.
 10. The reasons for a refusal keep their names and numbers in C, so a new one goes last.
 11. A sheet reports each of its lesson's items exactly once: under the first passage that practises it,
     or as unpractised if none on the sheet does.
@@ -31,10 +31,12 @@
     then as it was, for later passages too.
 16. Two passages that came with the same tags always have the same first lesson and footnotes, whatever
     was renamed between adding them.
+17. Which white space parts the words of a name, and how much of it, never changes an answer.
 
 ## Other rules
 - Names are UTF-8. They're compared in Unicode NFC, without the white space around them. Accents,
   breathings and capitals matter, so τίς isn't τις. Homographs need names of their own.
+- White space is Unicode's 25 White_Space characters, so it includes tabs and line breaks.
 - Raised numbers are kept too, so δέω² isn't δέω2.
 - A zero-width space doesn't separate words, so οὐ and μή with one between them are οὐμή.
 - A word and a topic with the same name are different things.

@@ -72,8 +72,10 @@ the most passages, and then to the one that comes first in them.
 
 These invisible characters are ignored wherever they are in a name, and names in results have none
 of them: U+00AD, U+200B to U+200F, U+202A to U+202E, U+2060, U+2066 to U+2069, and U+FEFF. A name
-with nothing but those and white space is blank. Other look-alikes stay different names, so lunate ϲ
-isn't ς, ϐ isn't β, and a Latin o isn't an omicron.
+with nothing but those and white space is blank. Once they're gone, white space around a name is
+dropped, and any run of it inside counts as one ordinary space, which is how results show it. So a
+no-break space or a tab is as good as a space, but οὐ μή isn't οὐμή. Other look-alikes stay different
+names, so lunate ϲ isn't ς, ϐ isn't β, and a Latin o isn't an omicron.
 
 A bad name, an empty passage and an unknown passage number come back as failures. A name's reason is
 the first of `not_utf8`, `zero_byte` and `blank` that's true of it. A zero byte anywhere means that

@@ -1,11 +1,11 @@
 // Gives a number to each dictionary form and grammar topic, so that the index never compares text.
 
 import unicode
+import ./ordinary { is_ordinary }
 import ./passage { has_no_repeats }
 import ./plan { ItemId }
-import ./visible {
-  is_ignored, may_have_invisibles, visible_bytes, visible_chars, without_invisibles,
-}
+import ./spacing { is_single_spaced, spaced_bytes, with_single_spaces }
+import ./visible { is_ignored, visible_bytes, visible_chars, without_invisibles }
 
 // A word and a topic are different items, even if they have the same name.
 pub type Kind = word | topic
@@ -17,9 +17,10 @@ pub data Item { kind: Kind, name: Text }
 // a zero byte, which means that a C program passed a wrong size.
 pub type BadName = not_utf8 | blank | zero_byte
 
-// Returns a name without its invisible characters, or none if it isn't UTF-8.
+// Returns a name without its invisible characters, and then with one space for each run of white
+// space. Returns none if it isn't UTF-8.
 spec fn visible_text(name: [u8]) -> Str? {
-  if is_utf8(name) { visible_bytes(name).utf8() } else { none }
+  if is_utf8(name) { spaced_bytes(visible_bytes(name), false).utf8() } else { none }
 }
 
 // Returns why a name has to be refused, or none if it has to be accepted.
@@ -29,8 +30,8 @@ pub spec fn problem_with(name: [u8]) -> BadName? {
   if unicode.trim(text).is_empty() { :blank } else { none }
 }
 
-// Says whether the caller's bytes mean this item: all of their visible characters, apart from the
-// white space around those, in NFC.
+// Says whether the caller's bytes mean this item: all of their visible text, apart from the white
+// space around it, in NFC.
 pub spec fn means(kind: Kind, name: [u8], item: Item) -> Bool {
   item.kind == kind
     and visible_text(name) is some(text)
@@ -47,10 +48,11 @@ pub proof fn invisibles_change_nothing(kind: Kind, a: Str, b: Str, item: Item) {
   utf8_back(visible_bytes(a), visible_bytes(b))
 }
 
-// A name that has none of them and no zero byte loses nothing but the white space around it.
+// A name with no invisible character, no zero byte and only single spaces loses nothing but the
+// space around it.
 pub proof fn other_characters_are_kept(kind: Kind, name: Str, item: Item) {
   require every code in utf8_chars(name) { not is_ignored(code) }
-  require not name.has(0)
+  require not name.has(0), is_single_spaced(utf8_chars(name))
 
   claim problem_with(name) == if unicode.trim(name).is_empty() { :blank } else { none }
   claim means(kind, name, item)
@@ -58,6 +60,7 @@ pub proof fn other_characters_are_kept(kind: Kind, name: Str, item: Item) {
 
   filter_all(utf8_chars(name), code => not is_ignored(code))
   utf8_back(visible_bytes(name), name)
+  utf8_back(spaced_bytes(name, false), name)
 }
 
 // Greek has several encodings that look the same, such as ό with a tonos, with an oxia or with a
@@ -70,10 +73,10 @@ pub fn read_item(kind: Kind, name: [u8]) -> Item fails BadName {
   typed = name.utf8() else fail :not_utf8
   if name.has(0) { fail :zero_byte }
 
-  // Invisible characters go first, since one would stop the trimming or part a letter and its
-  // accent.
-  visible: Str = if may_have_invisibles(typed) { without_invisibles(typed) } else { typed }
-  text = unicode.trim(visible)
+  // Invisible characters go first, since one would stop the trimming, split a run of white space or
+  // part a letter and its accent.
+  tidy: Str = if is_ordinary(typed) { typed } else { with_single_spaces(without_invisibles(typed)) }
+  text = unicode.trim(tidy)
   if text.is_empty() { fail :blank }
   Item { kind, name: unicode.nfc(text) }
 }

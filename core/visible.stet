@@ -39,14 +39,7 @@ table is_invisible(c: Char) -> Bool {
 }
 
 // Each invisible character begins with one of these bytes, and no Greek or ASCII letter does.
-fn may_begin_invisible(byte: u8) -> Bool { byte is 0xc2 | 0xe2 | 0xef }
-
-// A corpus has millions of names, so this saves decoding and copying the ordinary ones.
-pub fn may_have_invisibles(text: Str) -> Bool {
-  claim result or visible_bytes(text) == text.bytes
-
-  text.bytes.any(may_begin_invisible)
-}
+pub fn may_begin_invisible(byte: u8) -> Bool { byte is 0xc2 | 0xe2 | 0xef }
 
 pub fn without_invisibles(text: Str) -> Text {
   claim result.bytes == visible_bytes(text)

@@ -53,7 +53,7 @@ static void add_passage(readiness_Course *course) {
   EXPECT(readiness_Course_add_passage(course, passage).kind == readiness_IntOrBadPassage_ok);
 }
 
-// The byte order mark makes the library copy the name once more.
+// The byte order mark makes the library copy the name to tidy it.
 static void teach(readiness_Course *course) {
   readiness_Bytes name = bytes("\uFEFFθεός");
   EXPECT(readiness_Course_teach(course, readiness_Kind_word, name, 1).kind == readiness_IntOrBadName_ok);
