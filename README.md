@@ -154,9 +154,10 @@ These hold for passages, names and lessons of any size.
   in a passage means the item that has it now, or else a new one.
 - Two passages that came with the same tags have the same first lesson and footnotes, whatever calls
   came between them or after them.
-- A name loses only the listed invisible characters, and then the white space around it. The rest is
-  put in Unicode's standard form, NFC. So two UTF-8 names that differ only in those invisible
-  characters mean the same thing, or get the same refusal.
+- A name loses the listed invisible characters, each run of white space becomes one space, and then
+  the white space around it goes. The rest is kept, in Unicode's standard form, NFC.
+- Two UTF-8 names mean the same thing, or get the same refusal, if they differ only in those invisible
+  characters, or in which white space parts their words and how much of it.
 
 **Lessons and footnotes**
 - A word counts as known exactly when its dictionary form and all its grammar have been taught.
@@ -227,11 +228,12 @@ passes true sizes and follows the rules above.
 - That a name from a footnote or a suggestion means the same thing when it's passed back to `teach`
   or `rename`.
 - Which Greek spellings NFC makes the same, and which it keeps apart.
-- That NFC never puts an invisible character back into a name.
+- That NFC never puts an invisible character or other white space back into a name.
+- That the white space that's dropped around a name is the same characters as inside it.
 - That at New Testament size, a sheet takes under 0.1 s for 20 items and under 2 s for 1,000.
 - The C interface, by the programs in hosts/c, which test/hosts.sh runs. They include four threads
   that read at once, and inside `readiness_TRY`, a bad `kind` and a lack of memory at each allocation
   of each call on a small course. If valgrind is installed, it looks for leaks and races.
 
 tests/model.tests also compares every call with a slow model, on random courses whose names have
-invisible characters in them.
+invisible characters and odd white space in them.

@@ -4,7 +4,7 @@ import unicode
 import ./ordinary { is_ordinary }
 import ./passage { has_no_repeats }
 import ./plan { ItemId }
-import ./spacing { is_single_spaced, spaced_bytes, with_single_spaces }
+import ./spacing { a_gap_is_one_space, is_gap, is_single_spaced, spaced_bytes, with_single_spaces }
 import ./visible { is_ignored, visible_bytes, visible_chars, without_invisibles }
 
 // A word and a topic are different items, even if they have the same name.
@@ -46,6 +46,29 @@ pub proof fn invisibles_change_nothing(kind: Kind, a: Str, b: Str, item: Item) {
   claim means(kind, a, item) == means(kind, b, item)
 
   utf8_back(visible_bytes(a), visible_bytes(b))
+}
+
+// **Rule 17.** Two names that differ only in a run of white space, and in invisible characters, get
+// the same refusal or mean the same item.
+pub proof fn white_space_changes_nothing(
+  kind: Kind,
+  a: Str,
+  b: Str,
+  before: [Int],
+  gap_a: [Int],
+  gap_b: [Int],
+  after: [Int],
+  item: Item,
+) {
+  require is_gap(gap_a), visible_chars(a) == before + gap_a + after
+  require is_gap(gap_b), visible_chars(b) == before + gap_b + after
+
+  claim problem_with(a) == problem_with(b)
+  claim means(kind, a, item) == means(kind, b, item)
+
+  a_gap_is_one_space(before, gap_a, after, false)
+  a_gap_is_one_space(before, gap_b, after, false)
+  utf8_back(spaced_bytes(visible_bytes(a), false), spaced_bytes(visible_bytes(b), false))
 }
 
 // A name with no invisible character, no zero byte and only single spaces loses nothing but the

@@ -80,6 +80,7 @@ test "just the listed characters are ignored or become a space, and NFC never ma
       == if invisibles.has(c) { "αβ" } else if spaces.has(c) { "α β" } else { unicode.nfc("α{c}β") }
     expect not name.char_list().any(kept => invisibles.has(kept))
     expect name.char_list().any(kept => spaces.has(kept)) == spaces.has(c)
+    expect unicode.trim("{c}").is_empty() == spaces.has(c)
   }
 }
 

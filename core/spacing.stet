@@ -80,3 +80,20 @@ pub fn with_single_spaces(text: Str) -> Text {
   proof utf8_back(spaced, spaced_bytes(text, false))
   spaced
 }
+
+// Whatever is around it, a run of white space reads as one space would.
+pub proof fn a_gap_is_one_space(before: [Int], gap: [Int], after: [Int], in_gap: Bool) {
+  require is_gap(gap)
+  decreases before.size + gap.size
+
+  claim spaced_chars(before + gap + after, in_gap) == spaced_chars(before + [0x20] + after, in_gap)
+
+  if before.first() is some(first) {
+    a_gap_is_one_space(before[1..], gap, after, is_white(first))
+    prove (before + gap + after)[1..] == before[1..] + gap + after
+    prove (before + [0x20] + after)[1..] == before[1..] + [0x20] + after
+  } else if gap.size > 1 {
+    a_gap_is_one_space([], gap[1..], after, true)
+    prove (before + gap + after)[1..] == gap[1..] + after
+  }
+}
