@@ -192,18 +192,15 @@ These hold for passages, names and lessons of any size.
 - The list of assignments has each of them once, in order, with the footnotes that it needs as the
   lessons stand, and says truly whether that's within its allowance.
 
-**Sheets**
+**Sheets,** for the lesson and the three limits just as the caller gives them
 - No passage is on a sheet twice, and none is assigned to another lesson.
-- A passage that the library adds needs no more footnotes than are allowed. If it adds any, the total
-  is within the greatest length.
+- A passage that the library adds needs no more footnotes than are allowed, and has at least the least
+  length. If it adds any, the total is within the greatest length.
 - A sheet reports each of its lesson's items exactly once: under the first passage that practises it,
   or else as unpractised. It reports no other item. Its lists of items are in order, and its counts
   and total length are right.
 - A sheet follows the four steps under "Reading sheets", ties included. The library always stops, and
   only when no eligible passage that fits would practise another item.
-
-The last two are proved of the code that chooses a sheet. That this code is handed the caller's
-lesson and limits unchanged is only tested.
 
 **Refusals and panics**
 - A call is refused for just these reasons, and always for them: a name that isn't UTF-8, has a zero

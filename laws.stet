@@ -83,7 +83,7 @@ pub proof fn assigning_changes_no_other_answer(
 }
 
 // A student never gets a passage twice on a sheet, or one that's set for another lesson. What the
-// library adds is never too hard or there for nothing, and never runs over the page.
+// library adds is never too hard, too short or there for nothing, and never runs over the page.
 pub proof fn a_sheet_does_no_harm(
   course: Course,
   lesson: Lesson,
@@ -103,6 +103,7 @@ pub proof fn a_sheet_does_no_harm(
       assignment.lesson == lesson
     } else {
       course.footnotes(entry.passage, lesson).size <= max_footnotes
+        and course.index.passages[entry.passage].words.size >= min_length
         and entry.new_items.size > 0
         and sheet.total_length <= max_total_length
     }

@@ -533,7 +533,14 @@ export fn Course.reading_sheet(
   min_length: u64,
   max_total_length: u64,
 ) -> Sheet {
-  spec asked = @setting(Request { lesson, max_footnotes, min_length, max_total_length })
+  // This is written out apart from `setting`, so that a slip there can't change the claims too.
+  spec asked = Setting {
+    request: Request { lesson, max_footnotes, min_length, max_total_length },
+    passages: @index.passages,
+    plan: @index.plan,
+    assignments: @assignments,
+    catalog: @catalog,
+  }
 
   // Its total length is checked for overflow, which would take more words than fit in memory.
   claim never panics except [sheet.Draft.add]

@@ -726,3 +726,10 @@ test "renames, passages and results have one space for any white space inside a 
   expect course.add_words(["οὐ μή", "οὐ\u{a0}μή", "οὐμή"]) == 2
   expect course.noted(2, 1) == ["0 new οὐ μή (none)", "2 new οὐμή (none)"]
 }
+
+test "a sheet gets the least length and the greatest total as they're given, even 0" {
+  course = small_course()
+  expect written(course.reading_sheet(2, 0, 0, 2)) == "0 [0: aor, mid]; total 2; left none"
+  expect written(course.reading_sheet(2, 0, 3, 100)) == "none; total 0; left aor 0, mid 0"
+  expect written(course.reading_sheet(2, 0, 0, 0)) == "none; total 0; left aor 1, mid 1"
+}
