@@ -166,6 +166,14 @@ static void a_rename_shows_in_later_results(readiness_Course *course) {
   readiness_drop_FootnoteList(&after.ok);
 }
 
+static void a_later_passage_has_the_renamed_word(readiness_Course *course) {
+  EXPECT(rename_word(course, "λόγος", "λόγος,\u00A0ὁ").kind == readiness_IntOrBadRename_ok);
+  readiness_TaggedWord word = {.dictionary_form = bytes("λόγος")};
+  EXPECT(add(course, &word, 1).kind == readiness_IntOrBadPassage_ok);
+  EXPECT(teach(course, readiness_Kind_word, "λόγος,  ὁ", 4) == 2);
+  EXPECT(first_lesson(course, 1) == 4);
+}
+
 static void a_refused_rename_says_why(readiness_Course *course) {
   readiness_IntOrBadRename refused = rename_word(course, "\xff", "");
   EXPECT(refused.kind == readiness_IntOrBadRename_failed && refused.failed.kind == readiness_BadRename_bad_old_name);
@@ -311,6 +319,7 @@ int main(void) {
     assignments_follow_the_plan,
     a_sheet_reports_each_item,
     a_rename_shows_in_later_results,
+    a_later_passage_has_the_renamed_word,
     a_refused_rename_says_why,
     names_are_copied,
     invisible_characters_are_ignored,
