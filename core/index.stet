@@ -46,8 +46,6 @@ pub proof fn one_first_lesson(a: Lesson?, b: Lesson?, passage: Passage, plan: Pl
 
   claim a == b
 
-  prove every lesson: Lesson { is_reached(a, lesson) == is_reached(b, lesson) }
-
   if a is some(lesson) { prove is_reached(a, lesson) == is_reached(b, lesson) }
   if b is some(lesson) { prove is_reached(a, lesson) == is_reached(b, lesson) }
 }

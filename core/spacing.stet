@@ -90,10 +90,7 @@ pub proof fn a_gap_is_one_space(before: [Int], gap: [Int], after: [Int], in_gap:
 
   if before.first() is some(first) {
     a_gap_is_one_space(before[1..], gap, after, is_white(first))
-    prove (before + gap + after)[1..] == before[1..] + gap + after
-    prove (before + [0x20] + after)[1..] == before[1..] + [0x20] + after
   } else if gap.size > 1 {
     a_gap_is_one_space([], gap[1..], after, true)
-    prove (before + gap + after)[1..] == gap[1..] + after
   }
 }

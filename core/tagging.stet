@@ -88,12 +88,6 @@ pub proof fn numbering_keeps_the_tags(
   require is_read_from(named, tagged), stands_for(word, named, catalog)
 
   claim is_tagged_as(word, tagged, catalog)
-
-  prove every at, topic in named.grammar {
-    catalog.tags.get(topic) is some(id)
-      and word.grammar.has(id)
-      and is_tag_for(:topic, tagged.grammar[at], id, catalog)
-  }
 }
 
 spec fn has_name(named: NamedWord, tag: Item) -> Bool {
@@ -108,8 +102,6 @@ fn number_word(edit catalog: Catalog, named: NamedWord) -> Word {
   dictionary_form = catalog.find_or_add_tag(named.dictionary_form)
   var grammar = List<Size>()
   for at, topic in named.grammar {
-    invariant only_adds_tags(old catalog, catalog)
-    invariant every tag, _ in catalog.tags { (old catalog.tags).has(tag) or has_name(named, tag) }
     invariant catalog.tags.get(named.dictionary_form) == dictionary_form
     invariant grammar.size == at
     invariant every i, id in grammar { catalog.tags.get(named.grammar[i]) == id }
