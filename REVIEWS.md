@@ -1,4 +1,6 @@
 # Reviews
+The owner has since settled cases 1 to 4 below, and the slip under "What's called proved" is mended.
+Case 3 stays as it is. Cases 5 to 9 are still open.
 
 ## 2027-01-07, at 6061b43
 **No bug was found.**
