@@ -4,8 +4,9 @@
 1. A word counts as known only when its dictionary form and all its grammar have been taught, and
    then it always does.
 2. A passage's footnotes list exactly its unknown words, once each. That's once for each dictionary
-   form and set of topics. So ὁ, τοῦ and τῷ get three footnotes, since a beginner may not see that
-   they're one word, and οὐ and οὐκ share one.
+   form and set of topics, whichever of their names the tags use, and however the topics are ordered
+   or repeated. So ὁ, τοῦ and τῷ get three footnotes, since a beginner may not see that they're one
+   word, and οὐ and οὐκ share one.
 3. A passage's first lesson is never out of date. Its words are all known from that lesson on, and at
    no lesson before it.
 4. Moving a topic or a word earlier never makes any passage become readable later.
@@ -15,9 +16,8 @@
    were added to the lesson. That's the one that's suggested.
 7. A call that's refused changes nothing, and says why.
 8. No passage, name, lesson or number ends the caller's program, as long as there's memory for it.
-9. Putting any of the invisible characters that README.md lists into a name, between its characters or
-   at either end, never changes any answer. No other character is ignored, apart from white space, as
-   README.md says.
+9. The invisible characters that README.md lists never change an answer, wherever they are in a name.
+   Nor does which white space parts its words, or how much of it. No other character is ignored.
 10. The reasons for a refusal keep their names and numbers in C, so a new one goes last.
 11. A sheet reports each of its lesson's items exactly once: under the first passage that practises it,
     or as unpractised if none on the sheet does.
@@ -25,13 +25,11 @@
     stops only when no such passage is left.
 13. Assigning and unassigning change no first lesson, footnote, suitable passage or next word. The list
     of assignments is never out of date.
-14. Renaming moves nothing in the plan, and changes no passage's first lesson, number of footnotes or
-    assignment.
-15. Any rename that's accepted can be undone straight away by swapping its names, and every answer is
+14. A rename only changes a label. It moves nothing in the plan, and changes no passage's first lesson,
+    number of footnotes or assignment. Swapping its names straight away undoes it, and every answer is
     then as it was, for later passages too.
-16. Two passages that came with the same tags always have the same first lesson and footnotes, whatever
+15. Two passages that came with the same tags always have the same first lesson and footnotes, whatever
     was renamed between adding them.
-17. Which white space parts the words of a name, and how much of it, never changes an answer.
 
 ## Other rules
 - Names are UTF-8. They're compared in Unicode NFC, without the white space around them. Accents,
@@ -42,8 +40,7 @@
 - A word and a topic with the same name are different things.
 - Any 64-bit whole number is a lesson, and what a lesson teaches counts as known in that lesson.
 - `max_footnotes` has no sign, so C turns -1 into a limit that every passage meets.
-- A passage with no words is refused. A word may have no grammar, and its topics' order and repeats
-  don't matter.
+- A word may have no grammar.
 - If several words of a passage have a bad tag, the refusal points to the first of them.
 - A word or a topic is in at most one lesson, so teaching it again moves it.
 - A word that's planned for a later lesson can be suggested. So can one that opens no passage yet, if
@@ -59,9 +56,5 @@
 - That count includes the eligible passages that don't fit.
 - A sheet's two lengths are 64-bit numbers with no sign. So C turns -1 into a greatest total that every
   sheet meets, or a least length that no passage does. A greatest total of 0 means 0.
-- A name is in use only while a passage or a lesson has it. So one that's in no passage is free for a
-  rename once it's untaught.
 - A former name isn't in use, even if a passage came with it. If it's then taught, that's a different
   item, and renaming back is refused while that's in use.
-- A refused passage ties none of its names to an item.
-- Two names that mean one item are one tag, so words that differ only in those share a footnote.

@@ -133,7 +133,7 @@ pub proof fn a_passage_keeps_its_tags(
   claim after.came_with(number, words)
 }
 
-// **Rule 16.** Two passages that came with the same tags have the same first lesson and footnotes.
+// **Rule 15.** Two passages that came with the same tags have the same first lesson and footnotes.
 pub proof fn same_tags_read_alike(
   course: Course,
   first: PassageNumber,
@@ -210,7 +210,7 @@ pub proof fn renaming_back_is_accepted(before: Course, after: Course, item: Item
   claim after.is_in_use(renamed) and not after.would_merge(renamed, item)
 }
 
-// **Rule 15.** Renaming an item and then renaming it back leaves every answer as it was.
+// **Rule 14.** Renaming an item and then renaming it back leaves every answer as it was.
 pub proof fn renaming_back_restores_every_answer(
   before: Course,
   between: Course,

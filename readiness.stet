@@ -272,7 +272,7 @@ export fn Course.rename(edit self, kind: Kind, old_name: [u8], new_name: [u8]) -
     }
   }
 
-  // **Rule 15.** Whatever is accepted is a real renaming, which laws.stet shows can be undone.
+  // **Rule 14.** Whatever is accepted is a real renaming, which laws.stet shows can be undone.
   claim if read_item(kind, old_name) returns item and read_item(kind, new_name) returns renamed {
     if succeeds {
       result == (old self).passages_with(item) and is_renaming(old self, self, item, renamed)

@@ -38,7 +38,8 @@ pub spec fn means(kind: Kind, name: [u8], item: Item) -> Bool {
     and item.name == unicode.nfc_spec(unicode.trim(text))
 }
 
-// Two names that differ only in invisible characters get the same refusal, or mean the same item.
+// **Rule 9.** Two names that differ only in invisible characters get the same refusal, or mean the
+// same item.
 pub proof fn invisibles_change_nothing(kind: Kind, a: Str, b: Str, item: Item) {
   require visible_chars(a) == visible_chars(b)
 
@@ -48,7 +49,7 @@ pub proof fn invisibles_change_nothing(kind: Kind, a: Str, b: Str, item: Item) {
   utf8_back(visible_bytes(a), visible_bytes(b))
 }
 
-// **Rule 17.** Two names that differ only in a run of white space, and in invisible characters, get
+// **Rule 9.** Two names that differ only in a run of white space, and in invisible characters, get
 // the same refusal or mean the same item.
 pub proof fn white_space_changes_nothing(
   kind: Kind,
