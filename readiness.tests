@@ -733,3 +733,99 @@ test "a sheet gets the least length and the greatest total as they're given, eve
   expect written(course.reading_sheet(2, 0, 3, 100)) == "none; total 0; left aor 0, mid 0"
   expect written(course.reading_sheet(2, 0, 0, 0)) == "none; total 0; left aor 1, mid 1"
 }
+
+test "teaching a word again for revision moves it" {
+  var course = course_of(["λόγος"])
+  expect course.teach(:word, "λόγος", 1) == 1 and course.teach(:word, "λόγος", 20) == 1
+  expect course.first_lesson(0) == 20
+  expect course.noted(0, 5) == ["0 new λόγος (none)"]
+  expect course.next_word(5, 0) == Suggestion {
+    dictionary_form: "λόγος",
+    gain: Gain { passages_opened: 1, footnotes_removed: 1, passages_with_word: 1 },
+  }
+
+  expect written(course.reading_sheet(1, 0, 0, 100)) == "none; total 0; left none"
+}
+
+test "assigning a wrongly tagged passage keeps it off other sheets, but it's still suitable" {
+  var course = course_of(["λύω", "λύω:aor"])
+  _ = course.teach(:word, "λύω", 1)
+  _ = course.teach(:topic, "aor", 9)
+  expect course.first_lessons() == [1, 9]
+  expect written(course.reading_sheet(1, 0, 0, 100)) == "0 [0: λύω]; total 1; left none"
+
+  _ = course.assign(0, 99, 0)
+  expect written(course.reading_sheet(1, 0, 0, 100)) == "none; total 0; left λύω 0"
+  expect course.suitable_passages(1, 0) == [Reading { passage: 0, footnote_count: 0 }]
+}
+
+test "passages that overlap can share a sheet" {
+  var course = course_of(["ὁ λόγος", "ὁ λόγος σάρξ"])
+  for word in ["ὁ", "λόγος", "σάρξ"] { _ = course.teach(:word, word, 1) }
+  expect written(course.reading_sheet(1, 0, 0, 100)) == "1 [0: λόγος, σάρξ, ὁ]; total 3; left none"
+
+  _ = course.assign(0, 1, 0)
+  expect written(course.reading_sheet(1, 0, 0, 100))
+    == "0* [0: λόγος, ὁ], 1 [0: σάρξ]; total 5; left none"
+}
+
+test "a suggested word may open no passage, and a topic is never suggested" {
+  var course = course_of(["λύω:aor"])
+  expect course.next_word(1, 0) == Suggestion {
+    dictionary_form: "λύω",
+    gain: Gain { passages_opened: 0, footnotes_removed: 0, passages_with_word: 1 },
+  }
+
+  _ = course.teach(:word, "λύω", 1)
+  expect course.next_word(1, 0) is none and course.first_lesson(0) is none
+  expect course.noted(0, 1) == ["0 known λύω (aor)"]
+}
+
+test "after two topics swap names, a passage uses the former ones and a lesson the present ones" {
+  var course = course_of(["λύω:aor", "εἰμί:impf"])
+  for word in ["λύω", "εἰμί"] { _ = course.teach(:word, word, 1) }
+  _ = course.teach(:topic, "aor", 2)
+  _ = course.teach(:topic, "impf", 3)
+  for (from, to) in [("aor", "spare"), ("impf", "aor"), ("spare", "impf")] {
+    expect course.rename(:topic, from, to) == 1
+  }
+
+  _ = course.add("εἰμί:aor")
+  expect course.first_lessons() == [2, 3, 2]
+  expect course.noted(2, 1) == ["0 known εἰμί (impf)"]
+  expect course.teach(:topic, "aor", 7) == 1
+  expect course.first_lessons() == [2, 7, 2]
+}
+
+test "a passage is refused for its first bad word, and leaves none of its names behind" {
+  var course = Course.new()
+  grammar: List<[u8]> = ["nom", " "]
+  kai = TaggedWord { dictionary_form: "καί", grammar: [] }
+  blank = TaggedWord { dictionary_form: "λόγος", grammar }
+  broken = TaggedWord { dictionary_form: [0xff], grammar: [] }
+  expect course.add_passage([kai, blank, broken]) fails :bad_tag(BadTag {
+    position: 1,
+    problem: :blank,
+  })
+
+  expect course.add_passage([kai, broken, blank]) fails :bad_tag(BadTag {
+    position: 1,
+    problem: :not_utf8,
+  })
+
+  expect course.teach(:word, "καί", 1) == 0
+  expect course.rename(:word, "λόγος", "ῥῆμα") fails :old_name_not_in_use
+  expect course.add("καί") == 0
+}
+
+test "the least and the greatest numbers are lessons like any other" {
+  (least, greatest) = (Int.min_value(), Int.max_value())
+  var course = course_of(["καί", "καί ἀμήν"])
+  _ = course.teach(:word, "καί", least)
+  _ = course.teach(:word, "ἀμήν", greatest)
+  expect course.first_lessons() == [least, greatest]
+  expect course.suitable_passages(greatest - 1, 0).map(reading => reading.passage) == [0]
+  expect course.suitable_passages(greatest, 0).map(reading => reading.passage) == [0, 1]
+  expect written(course.reading_sheet(least, 0, 0, 100)) == "0 [0: καί]; total 1; left none"
+  expect written(course.reading_sheet(greatest, 0, 0, 100)) == "1 [0: ἀμήν]; total 2; left none"
+}

@@ -283,6 +283,41 @@ static void several_threads_read_at_once(readiness_Course *course) {
   for (size_t i = 0; i < COUNT(threads); i++) EXPECT(pthread_join(threads[i], NULL) == 0);
 }
 
+// Says whether a sheet is empty, and leaves just one word unpractised.
+static bool leaves_only(readiness_Sheet sheet, const char *word, int64_t eligible_passages) {
+  return sheet.passages.size == 0 && sheet.unpractised.size == 1 &&
+         is_item(sheet.unpractised.data[0].item, readiness_Kind_word, word) &&
+         sheet.unpractised.data[0].eligible_passages == eligible_passages;
+}
+
+// The limits have no sign, so C turns -1 into the greatest number that each can hold.
+static void a_limit_of_minus_one_is_the_greatest(void) {
+  readiness_Course course;
+  readiness_Course_new(&course);
+  readiness_TaggedWord words[] = {
+    {.dictionary_form = bytes("ὁ")}, {.dictionary_form = bytes("λόγος")}, {.dictionary_form = bytes("σάρξ")},
+  };
+  EXPECT(add(&course, words, COUNT(words)).kind == readiness_IntOrBadPassage_ok);
+  teach(&course, readiness_Kind_word, "ὁ", 1);
+
+  readiness_ReadingList readings = readiness_Course_suitable_passages(&course, 1, -1);
+  EXPECT(readings.size == 1 && readings.data[0].footnote_count == 2);
+  readiness_drop_ReadingList(&readings);
+
+  readiness_Sheet sheet = readiness_Course_reading_sheet(&course, 1, -1, 0, 0);
+  EXPECT(leaves_only(sheet, "ὁ", 1));
+  readiness_drop_Sheet(&sheet);
+
+  sheet = readiness_Course_reading_sheet(&course, 1, -1, 0, -1);
+  EXPECT(sheet.passages.size == 1 && sheet.passages.data[0].passage == 0 && sheet.total_length == 3);
+  readiness_drop_Sheet(&sheet);
+
+  sheet = readiness_Course_reading_sheet(&course, 1, -1, -1, -1);
+  EXPECT(leaves_only(sheet, "ὁ", 0));
+  readiness_drop_Sheet(&sheet);
+  readiness_drop_Course(&course);
+}
+
 // A call that stops loses all that's in its heap, so these two make courses of their own.
 static void try_survives_a_bad_kind(void) {
   readiness_Heap heap = {0};
@@ -335,6 +370,7 @@ int main(void) {
     readiness_drop_Course(&course);
   }
 
+  a_limit_of_minus_one_is_the_greatest();
   try_survives_a_bad_kind();
   try_survives_running_out_of_memory();
   puts("The C tests passed");
