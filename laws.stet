@@ -226,7 +226,7 @@ pub proof fn renaming_back_restores_every_answer(
 
   // Later changes and later passages find the same items, in the same lessons and passages.
   claim after.catalog.items == before.catalog.items
-  claim identical(after.catalog.tags, before.catalog.tags)
+  claim identical(after.catalog.corpus_names, before.catalog.corpus_names)
   claim every other: Item { after.catalog.find(other) == before.catalog.find(other) }
   claim identical(after.index, before.index) and identical(after.assignments, before.assignments)
 

@@ -13,10 +13,10 @@ import ./core/assignments {
   AssignedReading, Assignment, Assignments, are_assigned, assigned_readings,
 }
 import ./core/catalog {
-  BadName, Catalog, Item, Kind, keeps_tags, only_adds_tags, problem_with, read_item,
+  BadName, Catalog, Item, Kind, keeps_corpus_names, only_adds_corpus_names, problem_with, read_item,
 }
 import ./core/index { Index, PassageNumber, is_first_lesson, is_no_later, one_first_lesson }
-import ./core/passage { Passage, Word, are_footnotes, has_tag, knows }
+import ./core/passage { Passage, Word, are_footnotes, has_item, knows }
 import ./core/plan { ItemId, Lesson, is_reached }
 import ./core/readings {
   Reading, are_easiest_first, are_suitable, count_suitable, suitable_passages,
@@ -26,7 +26,7 @@ import ./core/sheet {
   Sheet, additions_are_useful, choose_sheet, is_filled, reports_each_item, starts_with_assigned,
 }
 import ./core/tagging {
-  NamedWord, TaggedWord, comes_with, has_problem, is_read_from, is_tagged_as, is_well_tagged,
+  NamedWord, TaggedWord, has_tag_meaning, has_problem, is_read_from, is_tagged_as, is_well_tagged,
   number_words, numbering_keeps_the_tags, read_word, tags_decide_the_word,
 }
 
@@ -68,9 +68,9 @@ pub type Course { catalog: Catalog, index: Index, assignments: Assignments }
     id < @catalog.items.size or @index.plan.lesson_of(id) is none
   }
 
-  // Every tag in a passage has a name, of the right kind.
+  // Every id in a passage is in the catalog, as an item of the right kind.
   claim every passage in @index.passages {
-    every word in passage.words { has_names(word, @catalog.items) }
+    every word in passage.words { is_catalogued(word, @catalog.items) }
   }
 
   claim every number, _ in @assignments { number < @index.passages.size }
@@ -83,7 +83,7 @@ spec fn keeps_passages(before: Course, after: Course) -> Bool {
     and (every number, passage in before.index.passages {
       after.index.passages[number].words == passage.words
     })
-    and keeps_tags(before.catalog, after.catalog)
+    and keeps_corpus_names(before.catalog, after.catalog)
 }
 
 // Says whether a passage has all of the caller's words, each with just the tags that it was given.
@@ -93,7 +93,7 @@ spec fn Course.came_with(self, number: PassageNumber, words: [TaggedWord]) -> Bo
     and every at, word in @index.passages[number].words { is_tagged_as(word, words[at], @catalog) }
 }
 
-spec fn has_names(word: Word, items: [Item]) -> Bool {
+spec fn is_catalogued(word: Word, items: [Item]) -> Bool {
   word.dictionary_form < items.size
     and items[word.dictionary_form].kind == :word
     and every id in word.grammar { id < items.size and items[id].kind == :topic }
@@ -109,14 +109,14 @@ spec fn Course.has_taught(self, kind: Kind, name: Text, lesson: Lesson) -> Bool 
 
 spec fn Course.passages_with(self, item: Item) -> Int {
   id = @catalog.find(item) else return 0
-  @index.passages.count(passage => any word in passage.words { has_tag(word, id) })
+  @index.passages.count(passage => any word in passage.words { has_item(word, id) })
 }
 
 // Makes a course with no passages, in which nothing is taught.
 export fn Course.new() -> Course {
   claim never panics
   claim result.index.passages.is_empty() and every item: Item { result.lesson_of(item) is none }
-  claim result.assignments.is_empty() and result.catalog.tags.is_empty()
+  claim result.assignments.is_empty() and result.catalog.corpus_names.is_empty()
 
   Course { catalog: Catalog.new(), index: Index.new(), assignments: Map() }
 }
@@ -130,7 +130,7 @@ export fn Course.add_passage(edit self, words: [TaggedWord]) -> PassageNumber fa
   claim never panics
   claim if fails { identical(self, old self) }
   claim every item: Item { @lesson_of(item) == (old self).lesson_of(item) }
-  claim only_adds_tags(old @catalog, @catalog)
+  claim only_adds_corpus_names(old @catalog, @catalog)
   claim identical(@assignments, old @assignments)
   claim if succeeds {
     result == (old @index.passages).size
@@ -142,9 +142,9 @@ export fn Course.add_passage(edit self, words: [TaggedWord]) -> PassageNumber fa
   claim if fails refusal { is_reason(refusal, words) }
   claim if succeeds { @came_with(result, words) }
 
-  // No other name is tied to an item.
-  claim every tag, _ in @catalog.tags {
-    (old @catalog.tags).has(tag) or any word in words { comes_with(word, tag) }
+  // Only this passage's tags become corpus names.
+  claim every name, _ in @catalog.corpus_names {
+    (old @catalog.corpus_names).has(name) or any word in words { has_tag_meaning(word, name) }
   }
 
   named = read_passage(words)
@@ -240,7 +240,7 @@ spec fn is_move(before: Course, after: Course, item: Item, lesson: Lesson?) -> B
     })
     and identical(after.index.passages, before.index.passages)
     and before.catalog.items.is_prefix_of(after.catalog.items)
-    and identical(after.catalog.tags, before.catalog.tags)
+    and identical(after.catalog.corpus_names, before.catalog.corpus_names)
 }
 
 // Gives a dictionary form or a grammar topic a new name, in every passage and lesson that has it.
@@ -327,7 +327,7 @@ spec fn is_renaming(before: Course, after: Course, item: Item, renamed: Item) ->
       after.catalog.items[id]
         == if was == item { renamed } else if was == renamed { item } else { was }
     })
-    and identical(after.catalog.tags, before.catalog.tags)
+    and identical(after.catalog.corpus_names, before.catalog.corpus_names)
     and identical(after.index, before.index)
     and identical(after.assignments, before.assignments)
 }
@@ -380,7 +380,7 @@ export fn Course.footnotes(self, passage: Int, lesson: Lesson) -> List<Footnote>
 // exactly the word's untaught topics, once each and in order.
 spec fn Course.explains(self, note: Footnote, word: Word, lesson: Lesson) -> Bool {
   items = @catalog.items
-  has_names(word, items)
+  is_catalogued(word, items)
     and note.dictionary_form == items[word.dictionary_form].name
     and note.is_new_word == not @has_taught(:word, note.dictionary_form, lesson)
     and (every name in note.new_grammar {
@@ -395,7 +395,7 @@ spec fn Course.explains(self, note: Footnote, word: Word, lesson: Lesson) -> Boo
 }
 
 fn Course.footnote(self, word: Word, position: Size, lesson: Lesson) -> Footnote {
-  proved require has_names(word, @catalog.items)
+  proved require is_catalogued(word, @catalog.items)
 
   claim result.position == position and @explains(result, word, lesson)
 

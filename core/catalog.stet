@@ -111,17 +111,17 @@ pub type Catalog {
   pub readonly items: List<Item>,
   ids: Map<Item, ItemId>,
 
-  // The names that passages came with. Each keeps its id, whatever that's now called.
-  pub readonly tags: Map<Item, ItemId>,
+  // The names that accepted passages came with. Each keeps its id, whatever that's now called.
+  pub readonly corpus_names: Map<Item, ItemId>,
 }
   claim every id, item in @items { @ids.get(item) == id }
   claim every item, id in @ids { id < @items.size and @items[id] == item }
-  claim every tag, id in @tags { id < @items.size and @items[id].kind == tag.kind }
+  claim every name, id in @corpus_names { id < @items.size and @items[id].kind == name.kind }
 
 pub fn Catalog.new() -> Catalog {
-  claim result.items.is_empty() and result.tags.is_empty()
+  claim result.items.is_empty() and result.corpus_names.is_empty()
 
-  Catalog { items: [], ids: Map(), tags: Map() }
+  Catalog { items: [], ids: Map(), corpus_names: Map() }
 }
 
 pub fn Catalog.find(self, item: Item) -> ItemId? {
@@ -137,7 +137,7 @@ pub fn Catalog.find(self, item: Item) -> ItemId? {
 pub fn Catalog.find_or_add(edit self, item: Item) -> ItemId {
   claim result < @items.size and @items[result] == item
   claim @items == if (old @items).has(item) { old @items } else { old @items + [item] }
-  claim identical(@tags, old @tags)
+  claim identical(@corpus_names, old @corpus_names)
 
   if @find(item) is some(id) { return id }
   id = @items.size
@@ -148,25 +148,30 @@ pub fn Catalog.find_or_add(edit self, item: Item) -> ItemId {
 
 // Returns the id that a name stands for in a passage. The first time, that's the item that has the
 // name now, and after that it never changes.
-pub fn Catalog.find_or_add_tag(edit self, tag: Item) -> ItemId {
-  claim @tags.get(tag) == result and only_adds_tags(old self, self)
-  claim every other: Item { other == tag or @tags.has(other) == (old @tags).has(other) }
+pub fn Catalog.find_or_add_corpus_name(edit self, name: Item) -> ItemId {
+  claim @corpus_names.get(name) == result and only_adds_corpus_names(old self, self)
+  claim every other: Item {
+    other == name or @corpus_names.has(other) == (old @corpus_names).has(other)
+  }
 
-  if @tags.get(tag) is some(id) { return id }
-  id = @find_or_add(tag)
-  @tags[tag] = id
+  if @corpus_names.get(name) is some(id) { return id }
+  id = @find_or_add(name)
+  @corpus_names[name] = id
   id
 }
 
-pub spec fn keeps_tags(before: Catalog, after: Catalog) -> Bool {
-  every tag, id in before.tags { after.tags.get(tag) == id }
+pub spec fn keeps_corpus_names(before: Catalog, after: Catalog) -> Bool {
+  every name, id in before.corpus_names { after.corpus_names.get(name) == id }
 }
 
-// Says that no name or tag changed, and that each new tag stands for the item that has its name.
-pub spec fn only_adds_tags(before: Catalog, after: Catalog) -> Bool {
+// Says that no present name or corpus name changed, and that each new corpus name stands for the
+// item that has that name now.
+pub spec fn only_adds_corpus_names(before: Catalog, after: Catalog) -> Bool {
   before.items.is_prefix_of(after.items)
-    and keeps_tags(before, after)
-    and every tag, id in after.tags { before.tags.has(tag) or after.items[id] == tag }
+    and keeps_corpus_names(before, after)
+    and every name, id in after.corpus_names {
+      before.corpus_names.has(name) or after.items[id] == name
+    }
 }
 
 // Gives an id another name. If a second id had that name, it gets the first one's in exchange, so
@@ -175,7 +180,7 @@ pub fn Catalog.rename(edit self, id: ItemId, renamed: Item) {
   proved require id < @items.size and @items[id].kind == renamed.kind
 
   claim @items.size == (old @items).size and @items[id] == renamed
-  claim identical(@tags, old @tags)
+  claim identical(@corpus_names, old @corpus_names)
   claim every other, item in old @items {
     other == id or @items[other] == if item == renamed { (old @items)[id] } else { item }
   }

@@ -16,7 +16,7 @@ pub spec fn is_rising(numbers: [Int]) -> Bool {
 }
 
 // How a word's topics were listed never gets it a second footnote.
-pub proof fn same_tags_make_the_same_word(a: Word, b: Word) {
+pub proof fn same_items_make_the_same_word(a: Word, b: Word) {
   require a.dictionary_form == b.dictionary_form
   require every topic: ItemId { a.grammar.has(topic) == b.grammar.has(topic) }
 
@@ -49,7 +49,7 @@ pub spec fn knows(plan: Plan, lesson: Lesson, word: Word) -> Bool {
     and every topic in word.grammar { is_reached(plan.lesson_of(topic), lesson) }
 }
 
-pub spec fn has_tag(word: Word, item: ItemId) -> Bool {
+pub spec fn has_item(word: Word, item: ItemId) -> Bool {
   word.dictionary_form == item or word.grammar.has(item)
 }
 
@@ -72,7 +72,7 @@ pub type Passage {
   }
   claim is_rising(@first_positions)
   claim every item: ItemId {
-    @needs.has(item) == any word in @words { has_tag(word, item) }
+    @needs.has(item) == any word in @words { has_item(word, item) }
   }
   claim has_no_repeats(@needs)
 
@@ -91,13 +91,13 @@ pub fn Passage.new(take words: List<Word>) -> Passage {
     if seen.add(word) { first_positions.push(position) }
   }
 
-  needs = tags_of(words)
+  needs = items_of(words)
   Passage { words, first_positions, needs }
 }
 
-fn tags_of(words: [Word]) -> List<ItemId> {
+fn items_of(words: [Word]) -> List<ItemId> {
   claim every item: ItemId {
-    result.has(item) == any word in words { has_tag(word, item) }
+    result.has(item) == any word in words { has_item(word, item) }
   }
 
   claim has_no_repeats(result)
@@ -105,7 +105,7 @@ fn tags_of(words: [Word]) -> List<ItemId> {
   var items = Set<ItemId>()
   for position, word in words {
     invariant every item: ItemId {
-      items.has(item) == any done in words[..position] { has_tag(done, item) }
+      items.has(item) == any done in words[..position] { has_item(done, item) }
     }
 
     items.add(word.dictionary_form)

@@ -1,13 +1,13 @@
 // Finds which of a lesson's items a passage practises.
 
-import ./passage { Passage, has_no_repeats, has_tag, knows }
+import ./passage { Passage, has_no_repeats, has_item, knows }
 import ./plan { ItemId, Lesson, Plan }
 
 // A lesson's items are those that are in exactly that lesson. A word that needs a footnote
 // practises nothing, not even the parts of it that have been taught.
 pub spec fn practises(passage: Passage, item: ItemId, plan: Plan, lesson: Lesson) -> Bool {
   plan.lesson_of(item) == lesson
-    and any word in passage.words { has_tag(word, item) and knows(plan, lesson, word) }
+    and any word in passage.words { has_item(word, item) and knows(plan, lesson, word) }
 }
 
 pub fn practised_items(passage: Passage, plan: Plan, lesson: Lesson) -> List<ItemId> {
@@ -19,7 +19,7 @@ pub fn practised_items(passage: Passage, plan: Plan, lesson: Lesson) -> List<Ite
     invariant every item: ItemId {
       practised.has(item)
         == (plan.lesson_of(item) == lesson and any done in passage.words[..position] {
-          has_tag(done, item) and knows(plan, lesson, done)
+          has_item(done, item) and knows(plan, lesson, done)
         })
     }
 

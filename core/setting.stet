@@ -18,8 +18,8 @@ pub data Setting {
   catalog: read Catalog,
 }
 
-// Says that every item that's in a lesson has a name.
-pub spec fn Setting.is_named(self) -> Bool {
+// Says that every item that's in a lesson is in the catalog.
+pub spec fn Setting.has_catalogued_plan(self) -> Bool {
   every id: ItemId { id < @catalog.items.size or @plan.lesson_of(id) is none }
 }
 

@@ -36,7 +36,7 @@ pub data Sheet {
 data Draft { passages: List<SheetPassage>, total_length: Size, is_practised: List<Bool> }
 
 spec fn Draft.is_true(self, setting: Setting) -> Bool {
-  setting.is_named()
+  setting.has_catalogued_plan()
     and @is_practised.size == setting.catalog.items.size
     and (every id, is_done in @is_practised { is_done == is_practised_on(setting, @passages, id) })
     and @total_length == length_of(setting, @passages)
@@ -174,7 +174,7 @@ fn Draft.best_of(self, edit candidates: List<Candidate>, setting: Setting) -> Ca
 }
 
 pub fn choose_sheet(setting: Setting) -> Sheet {
-  proved require setting.is_named()
+  proved require setting.has_catalogued_plan()
 
   claim never panics except [Draft.add]
   claim terminates
@@ -207,7 +207,7 @@ pub fn choose_sheet(setting: Setting) -> Sheet {
 // A sheet starts with the passages that are assigned to its lesson, whatever their footnotes or
 // length.
 fn assigned_part(setting: Setting) -> Draft {
-  proved require setting.is_named()
+  proved require setting.has_catalogued_plan()
 
   claim result.is_true(setting) and starts_with_assigned(setting, result.passages)
   claim every entry in result.passages { entry.is_assigned }

@@ -69,7 +69,7 @@ proof fn fewer_are_left(setting: Setting, before: Draft, after: Draft, number: P
 
 // An added passage has something listed under it, and the whole sheet is then within its length.
 pub proof fn additions_are_useful(setting: Setting, sheet: Sheet) {
-  require setting.is_named(), reports_each_item(setting, sheet)
+  require setting.has_catalogued_plan(), reports_each_item(setting, sheet)
   require starts_with_assigned(setting, sheet.passages), is_filled(setting, sheet.passages)
 
   claim every entry in sheet.passages {

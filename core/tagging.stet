@@ -1,48 +1,51 @@
-// Turns the words that a caller has tagged with names into words that are tagged with ids.
+// Turns a caller's tagged words into words that hold ids. A tag is the caller's bytes for a
+// dictionary form or a topic. It's read as a name, and the catalog says which id that stands for.
 
-import ./catalog { BadName, Catalog, Item, Kind, means, only_adds_tags, problem_with, read_item }
-import ./passage { Word, same_tags_make_the_same_word }
+import ./catalog {
+  BadName, Catalog, Item, Kind, means, only_adds_corpus_names, problem_with, read_item,
+}
+import ./passage { Word, same_items_make_the_same_word }
 import ./plan { ItemId }
 
 // One word of a passage, such as λόγον, whose dictionary form is "λόγος" and whose grammar might be
 // "accusative" and "singular". The topics can come in any order, and there may be none.
 pub data TaggedWord { dictionary_form: [u8], grammar: [[u8]] }
 
-// A word whose names have been read.
+// A word whose tags have been read as names.
 pub data NamedWord { dictionary_form: Item, grammar: List<Item> }
 
-// Says whether every name in a word can be read.
+// Says whether every tag of a word can be read.
 pub spec fn is_well_tagged(word: TaggedWord) -> Bool {
   problem_with(word.dictionary_form) is none
-    and every name in word.grammar { problem_with(name) is none }
+    and every tag in word.grammar { problem_with(tag) is none }
 }
 
 pub spec fn has_problem(word: TaggedWord, problem: BadName) -> Bool {
   problem_with(word.dictionary_form) == problem
-    or any name in word.grammar { problem_with(name) == problem }
+    or any tag in word.grammar { problem_with(tag) == problem }
 }
 
-// Says whether `named` has each of the caller's names, and no others.
+// Says whether `named` has a name for each of the caller's tags, and no others.
 pub spec fn is_read_from(named: NamedWord, word: TaggedWord) -> Bool {
   means(:word, word.dictionary_form, named.dictionary_form)
     and named.grammar.size == word.grammar.size
     and every at, topic in named.grammar { means(:topic, word.grammar[at], topic) }
 }
 
-// Says whether one of the caller's names is a tag that stands for this id.
-spec fn is_tag_for(kind: Kind, name: [u8], id: ItemId, catalog: Catalog) -> Bool {
-  any tag, tagged in catalog.tags { tagged == id and means(kind, name, tag) }
+// Says whether a tag means a corpus name that stands for this id.
+spec fn tag_stands_for(kind: Kind, tag: [u8], id: ItemId, catalog: Catalog) -> Bool {
+  any name, its_id in catalog.corpus_names { its_id == id and means(kind, tag, name) }
 }
 
 // Says whether a stored word has the caller's dictionary form, every topic that the caller gave it,
 // and no other topic.
 pub spec fn is_tagged_as(word: Word, tagged: TaggedWord, catalog: Catalog) -> Bool {
-  is_tag_for(:word, tagged.dictionary_form, word.dictionary_form, catalog)
+  tag_stands_for(:word, tagged.dictionary_form, word.dictionary_form, catalog)
     and (every id in word.grammar {
-      any name in tagged.grammar { is_tag_for(:topic, name, id, catalog) }
+      any tag in tagged.grammar { tag_stands_for(:topic, tag, id, catalog) }
     })
-    and every name in tagged.grammar {
-      any id in word.grammar { is_tag_for(:topic, name, id, catalog) }
+    and every tag in tagged.grammar {
+      any id in word.grammar { tag_stands_for(:topic, tag, id, catalog) }
     }
 }
 
@@ -51,11 +54,11 @@ pub proof fn tags_decide_the_word(a: Word, b: Word, tagged: TaggedWord, catalog:
 
   claim a == b
 
-  same_tags_make_the_same_word(a, b)
+  same_items_make_the_same_word(a, b)
 }
 
-pub spec fn comes_with(word: TaggedWord, tag: Item) -> Bool {
-  means(:word, word.dictionary_form, tag) or any name in word.grammar { means(:topic, name, tag) }
+pub spec fn has_tag_meaning(word: TaggedWord, name: Item) -> Bool {
+  means(:word, word.dictionary_form, name) or any tag in word.grammar { means(:topic, tag, name) }
 }
 
 pub fn read_word(word: TaggedWord) -> NamedWord fails BadName {
@@ -64,18 +67,18 @@ pub fn read_word(word: TaggedWord) -> NamedWord fails BadName {
 
   NamedWord {
     dictionary_form: read_item(:word, word.dictionary_form),
-    grammar: word.grammar.map(name => read_item(:topic, name)),
+    grammar: word.grammar.map(tag => read_item(:topic, tag)),
   }
 }
 
-// Says whether a word has exactly the tags of `named`.
-pub spec fn stands_for(word: Word, named: NamedWord, catalog: Catalog) -> Bool {
-  catalog.tags.get(named.dictionary_form) == word.dictionary_form
+// Says whether a word has exactly the ids that the names in `named` stand for.
+pub spec fn is_numbered_from(word: Word, named: NamedWord, catalog: Catalog) -> Bool {
+  catalog.corpus_names.get(named.dictionary_form) == word.dictionary_form
     and (every id in word.grammar {
-      any topic in named.grammar { catalog.tags.get(topic) == id }
+      any topic in named.grammar { catalog.corpus_names.get(topic) == id }
     })
     and every topic in named.grammar {
-      catalog.tags.get(topic) is some(id) and word.grammar.has(id)
+      catalog.corpus_names.get(topic) is some(id) and word.grammar.has(id)
     }
 }
 
@@ -85,41 +88,44 @@ pub proof fn numbering_keeps_the_tags(
   tagged: TaggedWord,
   catalog: Catalog,
 ) {
-  require is_read_from(named, tagged), stands_for(word, named, catalog)
+  require is_read_from(named, tagged), is_numbered_from(word, named, catalog)
 
   claim is_tagged_as(word, tagged, catalog)
 }
 
-spec fn has_name(named: NamedWord, tag: Item) -> Bool {
-  named.dictionary_form == tag or named.grammar.has(tag)
+spec fn mentions(named: NamedWord, name: Item) -> Bool {
+  named.dictionary_form == name or named.grammar.has(name)
 }
 
 fn number_word(edit catalog: Catalog, named: NamedWord) -> Word {
-  claim only_adds_tags(old catalog, catalog)
-  claim every tag, _ in catalog.tags { (old catalog.tags).has(tag) or has_name(named, tag) }
-  claim stands_for(result, named, catalog)
+  claim only_adds_corpus_names(old catalog, catalog)
+  claim every name, _ in catalog.corpus_names {
+    (old catalog.corpus_names).has(name) or mentions(named, name)
+  }
 
-  dictionary_form = catalog.find_or_add_tag(named.dictionary_form)
+  claim is_numbered_from(result, named, catalog)
+
+  dictionary_form = catalog.find_or_add_corpus_name(named.dictionary_form)
   var grammar = List<Size>()
   for at, topic in named.grammar {
-    invariant catalog.tags.get(named.dictionary_form) == dictionary_form
+    invariant catalog.corpus_names.get(named.dictionary_form) == dictionary_form
     invariant grammar.size == at
-    invariant every i, id in grammar { catalog.tags.get(named.grammar[i]) == id }
+    invariant every i, id in grammar { catalog.corpus_names.get(named.grammar[i]) == id }
 
-    grammar.push(catalog.find_or_add_tag(topic))
+    grammar.push(catalog.find_or_add_corpus_name(topic))
   }
 
   Word(dictionary_form, grammar)
 }
 
 pub fn number_words(edit catalog: Catalog, named: [NamedWord]) -> List<Word> {
-  claim only_adds_tags(old catalog, catalog)
-  claim every tag, _ in catalog.tags {
-    (old catalog.tags).has(tag) or any word in named { has_name(word, tag) }
+  claim only_adds_corpus_names(old catalog, catalog)
+  claim every name, _ in catalog.corpus_names {
+    (old catalog.corpus_names).has(name) or any word in named { mentions(word, name) }
   }
 
   claim result.size == named.size
-  claim every at, word in result { stands_for(word, named[at], catalog) }
+  claim every at, word in result { is_numbered_from(word, named[at], catalog) }
 
   var words = List<Word>()
   for word in named { words.push(number_word(edit catalog, word)) }
