@@ -12,10 +12,9 @@ import ./core/advice {
 import ./core/assignments {
   AssignedReading, Assignment, Assignments, are_assigned, assigned_readings,
 }
-import ./core/catalog {
-  BadName, Catalog, Item, Kind, keeps_corpus_names, only_adds_corpus_names, problem_with, read_item,
-}
+import ./core/catalog { Catalog, Item, Kind, keeps_corpus_names, only_adds_corpus_names }
 import ./core/index { Index, PassageNumber, is_first_lesson, is_no_later, one_first_lesson }
+import ./core/names { BadName, problem_with, read_item }
 import ./core/passage { Passage, Word, are_footnotes, has_item, knows }
 import ./core/plan { ItemId, Lesson, is_reached }
 import ./core/readings {

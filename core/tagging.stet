@@ -1,9 +1,8 @@
 // Turns a caller's tagged words into words that hold ids. A tag is the caller's bytes for a
 // dictionary form or a topic. It's read as a name, and the catalog says which id that stands for.
 
-import ./catalog {
-  BadName, Catalog, Item, Kind, means, only_adds_corpus_names, problem_with, read_item,
-}
+import ./catalog { Catalog, Item, Kind, only_adds_corpus_names }
+import ./names { BadName, means, problem_with, read_item }
 import ./passage { Word, same_items_make_the_same_word }
 import ./plan { ItemId }
 
