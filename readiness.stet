@@ -12,7 +12,9 @@ import ./core/advice {
 import ./core/assignments {
   AssignedReading, Assignment, Assignments, are_assigned, assigned_readings,
 }
-import ./core/catalog { Catalog, Item, Kind, keeps_corpus_names, only_adds_corpus_names }
+import ./core/catalog {
+  Catalog, Item, Kind, keeps_corpus_names, only_adds_corpus_names, swaps_names,
+}
 import ./core/index { Index, PassageNumber, is_first_lesson, is_no_later, one_first_lesson }
 import ./core/names { BadName, problem_with, read_item }
 import ./core/passage { Passage, Word, are_footnotes, has_item, knows }
@@ -284,7 +286,7 @@ export fn Course.rename(edit self, kind: Kind, old_name: [u8], new_name: [u8]) -
 
   // Merging two items could change what's readable, and renaming back wouldn't part them.
   if renamed != item and @find_in_use(renamed) is not none { fail :name_in_use }
-  @catalog.rename(id, renamed)
+  @catalog.swap_names(id, renamed)
   @index.count_passages_that_need(id)
 }
 
@@ -316,17 +318,11 @@ spec fn is_rename_reason(refusal: BadRename, old_name: [u8], new_name: [u8]) -> 
   }
 }
 
-// Says that an item that was in use took a name that was free, and that nothing else changed. If an
-// unused id had that name, it now has the old one.
+// Says that an item that was in use took a name that was free, and that nothing else changed.
 spec fn is_renaming(before: Course, after: Course, item: Item, renamed: Item) -> Bool {
   before.is_in_use(item)
     and not before.would_merge(item, renamed)
-    and after.catalog.items.size == before.catalog.items.size
-    and (every id, was in before.catalog.items {
-      after.catalog.items[id]
-        == if was == item { renamed } else if was == renamed { item } else { was }
-    })
-    and identical(after.catalog.corpus_names, before.catalog.corpus_names)
+    and swaps_names(before.catalog, after.catalog, item, renamed)
     and identical(after.index, before.index)
     and identical(after.assignments, before.assignments)
 }

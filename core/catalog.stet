@@ -78,27 +78,37 @@ pub spec fn only_adds_corpus_names(before: Catalog, after: Catalog) -> Bool {
     }
 }
 
-// Gives an id another name. If a second id had that name, it gets the first one's in exchange, so
-// that no two ids share a name.
-pub fn Catalog.rename(edit self, id: ItemId, renamed: Item) {
-  proved require id < @items.size and @items[id].kind == renamed.kind
+// Says that two present names changed places, and that nothing else changed. A name that no id had
+// just takes the other's place.
+pub spec fn swaps_names(before: Catalog, after: Catalog, a: Item, b: Item) -> Bool {
+  after.items.size == before.items.size
+    and (every id, was in before.items {
+      after.items[id] == if was == a { b } else if was == b { a } else { was }
+    })
+    and identical(after.corpus_names, before.corpus_names)
+}
 
-  claim @items.size == (old @items).size and @items[id] == renamed
-  claim identical(@corpus_names, old @corpus_names)
-  claim every other, item in old @items {
-    other == id or @items[other] == if item == renamed { (old @items)[id] } else { item }
-  }
+// Swaps an id's present name with another name, whether or not a second id has that one.
+//
+// Ids are never removed, so a name that was taught and then untaught still has an id, which is in
+// no passage and no lesson. An id like that shows in no answer, and acts just as a new one would.
+// So giving it the name that's left over is as good as removing it, and no two ids share a name.
+// To rename just one item, first make sure that any second id is such a one.
+pub fn Catalog.swap_names(edit self, id: ItemId, other_name: Item) {
+  proved require id < @items.size and @items[id].kind == other_name.kind
+
+  claim swaps_names(old self, self, (old @items)[id], other_name)
 
   former = @items[id]
-  if @ids.get(renamed) is some(other) {
+  if @ids.get(other_name) is some(other) {
     @items[other] = former
     @ids[former] = other
   } else {
     @ids.swap_remove(former)
   }
 
-  @items[id] = renamed
-  @ids[renamed] = id
+  @items[id] = other_name
+  @ids[other_name] = id
 }
 
 // Words come before topics, and each are sorted by their bytes. No item comes before itself.

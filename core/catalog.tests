@@ -12,10 +12,10 @@ test "an item keeps its id, and shares it with no other" {
 test "a renamed item keeps its id, and trades names with any that had the new one" {
   var catalog = Catalog.new()
   for name in ["φώς", "καί"] { _ = catalog.find_or_add(word(name)) }
-  catalog.rename(0, word("φῶς"))
+  catalog.swap_names(0, word("φῶς"))
   expect catalog.find(word("φῶς")) == 0 and catalog.find(word("φώς")) is none
 
-  catalog.rename(0, word("καί"))
+  catalog.swap_names(0, word("καί"))
   expect catalog.items == [word("καί"), word("φῶς")]
   expect catalog.find(word("καί")) == 0 and catalog.find(word("φῶς")) == 1
 }
