@@ -4,9 +4,15 @@
 import ./spacing { looks_single_spaced, may_be_odd_space, spaced_bytes }
 import ./visible { may_begin_invisible, visible_bytes }
 
-// Most bytes are harmless whatever comes before them.
-const is_suspect: List<Bool> =
-  List.filled_by(256, byte => { byte is 0x9..=0xd | 0x20 | 0x9a | 0xc2 | 0xe2 | 0xe3 | 0xef })
+fn may_need_tidying(previous: u8, byte: u8) -> Bool {
+  may_begin_invisible(byte) or may_be_odd_space(previous, byte)
+}
+
+// Says of each byte whether `may_need_tidying` is ever true of it, whatever comes before. For most
+// bytes it isn't, and looking that up is quicker than asking.
+const is_suspect: List<Bool> = List.filled_by(256, byte => {
+  List.filled_by(256, previous => may_need_tidying(u8(previous), u8(byte))).has(true)
+})
 
 pub fn is_ordinary(text: Str) -> Bool {
   claim if result {
@@ -19,10 +25,7 @@ pub fn is_ordinary(text: Str) -> Bool {
     invariant looks_single_spaced(text.bytes[..at])
     invariant every done in text.bytes[..at] { not may_begin_invisible(done) }
 
-    if is_suspect[byte] and (may_begin_invisible(byte) or may_be_odd_space(previous, byte)) {
-      return false
-    }
-
+    if is_suspect[byte] and may_need_tidying(previous, byte) { return false }
     previous = byte
   }
 

@@ -51,8 +51,10 @@ pub spec fn spaced_bytes(text: [u8], in_gap: Bool) -> [u8] {
   kept + rest
 }
 
-// Any white space but a lone ordinary space shows in one byte or in two. Many Greek letters begin
-// with 0xe1, as U+1680 does, so its second byte is needed.
+// Any white space but a lone ordinary space shows in one byte of its UTF-8, or in two. 0x9 to 0xd
+// are the tabs and line breaks. 0xc2 begins U+0085 and U+00A0, 0xe2 begins those from U+2000 to
+// U+205F, and 0xe3 begins U+3000. Many Greek letters begin with 0xe1, as U+1680 does, so its second
+// byte is needed.
 pub fn may_be_odd_space(previous: u8, byte: u8) -> Bool {
   byte is 0x9..=0xd | 0xc2 | 0xe2 | 0xe3
     or (previous == ' ' and byte == ' ')
