@@ -27,14 +27,9 @@ import ./core/sheet {
   Sheet, additions_are_useful, choose_sheet, is_filled, reports_each_item, starts_with_assigned,
 }
 import ./core/tagging {
-  NamedWord, TaggedWord, has_tag_meaning, has_problem, is_read_from, is_tagged_as, is_well_tagged,
-  number_words, numbering_keeps_the_tags, read_word, tags_decide_the_word,
+  BadPassage, TaggedWord, has_tag_meaning, is_acceptable, is_reason, is_tagged_as, number_words,
+  numbering_keeps_the_tags, read_passage, tags_decide_the_word,
 }
-
-// The word at this position, counted from 0, has a dictionary form or a topic that can't be read.
-pub data BadTag { position: Size, problem: BadName }
-
-pub type BadPassage = no_words | bad_tag(BadTag)
 
 // A name is in use if an item of that kind has it now, and is in a passage or a lesson.
 // `name_in_use` is about the new name.
@@ -155,40 +150,6 @@ export fn Course.add_passage(edit self, words: [TaggedWord]) -> PassageNumber fa
   }
 
   @index.add(Passage(numbered))
-}
-
-spec fn is_acceptable(words: [TaggedWord]) -> Bool {
-  words.size > 0 and every word in words { is_well_tagged(word) }
-}
-
-// Says whether a refusal is true of a passage. A bad tag has to be in its first word that has one.
-spec fn is_reason(refusal: BadPassage, words: [TaggedWord]) -> Bool {
-  match refusal {
-    :no_words => words.size == 0
-    :bad_tag(tag) => {
-      tag.position < words.size
-        and has_problem(words[tag.position], tag.problem)
-        and every word in words[..tag.position] { is_well_tagged(word) }
-    }
-  }
-}
-
-fn read_passage(words: [TaggedWord]) -> List<NamedWord> fails BadPassage {
-  claim succeeds == is_acceptable(words)
-  claim if fails refusal { is_reason(refusal, words) }
-  claim if succeeds {
-    result.size == words.size and every at, word in result { is_read_from(word, words[at]) }
-  }
-
-  // An empty passage would be offered as readable in every lesson.
-  if words.is_empty() { fail :no_words }
-
-  var named = List<NamedWord>()
-  for position, word in words {
-    named.push(read_word(word) catch problem { fail :bad_tag(BadTag { position, problem }) })
-  }
-
-  named
 }
 
 // Puts a dictionary form or a grammar topic in a lesson, or moves it there from the lesson that it

@@ -1,3 +1,5 @@
+import ./core/tagging { BadTag }
+
 // Adds a passage that's written like "λόγος:nominative:singular καί".
 fn Course.add(edit self, text: Str) -> PassageNumber { @add_words(text.words().list()) }
 

@@ -10,18 +10,39 @@ import ./plan { ItemId }
 // "accusative" and "singular". The topics can come in any order, and there may be none.
 pub data TaggedWord { dictionary_form: [u8], grammar: [[u8]] }
 
+// The word at this position, counted from 0, has a dictionary form or a topic that can't be read.
+pub data BadTag { position: Size, problem: BadName }
+
+pub type BadPassage = no_words | bad_tag(BadTag)
+
 // A word whose tags have been read as names.
 pub data NamedWord { dictionary_form: Item, grammar: List<Item> }
 
 // Says whether every tag of a word can be read.
-pub spec fn is_well_tagged(word: TaggedWord) -> Bool {
+spec fn is_well_tagged(word: TaggedWord) -> Bool {
   problem_with(word.dictionary_form) is none
     and every tag in word.grammar { problem_with(tag) is none }
 }
 
-pub spec fn has_problem(word: TaggedWord, problem: BadName) -> Bool {
+spec fn has_problem(word: TaggedWord, problem: BadName) -> Bool {
   problem_with(word.dictionary_form) == problem
     or any tag in word.grammar { problem_with(tag) == problem }
+}
+
+pub spec fn is_acceptable(words: [TaggedWord]) -> Bool {
+  words.size > 0 and every word in words { is_well_tagged(word) }
+}
+
+// Says whether a refusal is true of a passage. A bad tag has to be in its first word that has one.
+pub spec fn is_reason(refusal: BadPassage, words: [TaggedWord]) -> Bool {
+  match refusal {
+    :no_words => words.size == 0
+    :bad_tag(bad) => {
+      bad.position < words.size
+        and has_problem(words[bad.position], bad.problem)
+        and every word in words[..bad.position] { is_well_tagged(word) }
+    }
+  }
 }
 
 // Says whether `named` has a name for each of the caller's tags, and no others.
@@ -60,7 +81,7 @@ pub spec fn has_tag_meaning(word: TaggedWord, name: Item) -> Bool {
   means(:word, word.dictionary_form, name) or any tag in word.grammar { means(:topic, tag, name) }
 }
 
-pub fn read_word(word: TaggedWord) -> NamedWord fails BadName {
+fn read_word(word: TaggedWord) -> NamedWord fails BadName {
   claim if succeeds { is_well_tagged(word) and is_read_from(result, word) }
   claim if fails problem { has_problem(word, problem) }
 
@@ -68,6 +89,24 @@ pub fn read_word(word: TaggedWord) -> NamedWord fails BadName {
     dictionary_form: read_item(:word, word.dictionary_form),
     grammar: word.grammar.map(tag => read_item(:topic, tag)),
   }
+}
+
+pub fn read_passage(words: [TaggedWord]) -> List<NamedWord> fails BadPassage {
+  claim succeeds == is_acceptable(words)
+  claim if fails refusal { is_reason(refusal, words) }
+  claim if succeeds {
+    result.size == words.size and every at, word in result { is_read_from(word, words[at]) }
+  }
+
+  // An empty passage would be offered as readable in every lesson.
+  if words.is_empty() { fail :no_words }
+
+  var named = List<NamedWord>()
+  for position, word in words {
+    named.push(read_word(word) catch problem { fail :bad_tag(BadTag { position, problem }) })
+  }
+
+  named
 }
 
 // Says whether a word has exactly the ids that the names in `named` stand for.

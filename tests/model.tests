@@ -3,12 +3,12 @@
 // and the odd white space in a step's names, so they mustn't change any answer.
 
 import random
-import ../readiness { BadPassage, Course, NoSuchPassage }
+import ../readiness { Course, NoSuchPassage }
 import ../core/assignments { AssignedReading }
 import ../core/catalog { Item, Kind }
 import ../core/setting { Request }
 import ../core/sheet { Sheet, SheetPassage, UnpractisedItem }
-import ../core/tagging { TaggedWord }
+import ../core/tagging { BadPassage, TaggedWord }
 import ./marks { Gap, Marks, with_gaps, with_marks }
 
 // There are few of each, so that random steps often meet.
