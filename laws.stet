@@ -1,8 +1,51 @@
-// What a teacher can count on when she compares her course before and after a change. `teach`
-// claims `is_move`, `assign` and `unassign` claim `is_reassignment`, and `rename` claims
-// `is_renaming`, so these hold of each call that they accept.
+// What a teacher can count on when she compares her course before and after a change. The three
+// kinds of change come first. `teach` and `unteach` claim `is_move`, `assign` and `unassign` claim
+// `is_reassignment`, and `rename` claims `is_renaming`, so the laws hold of each accepted call.
 
 part of readiness
+
+import ./core/advice { footnotes_with, knows_with }
+import ./core/catalog { swaps_names }
+import ./core/index { one_first_lesson }
+import ./core/passage { knows }
+import ./core/sheet { additions_are_useful }
+import ./core/tagging { tags_decide_the_word }
+
+// Says that one item went to a lesson, and that no other item or passage changed. A passage holds
+// ids, so each id has to keep its name too.
+spec fn is_move(before: Course, after: Course, item: Item, lesson: Lesson?) -> Bool {
+  after.lesson_of(item) == lesson
+    and (every other: Item {
+      other == item or after.lesson_of(other) == before.lesson_of(other)
+    })
+    and identical(after.index.passages, before.index.passages)
+    and before.catalog.items.is_prefix_of(after.catalog.items)
+    and identical(after.catalog.corpus_names, before.catalog.corpus_names)
+}
+
+// Says that one passage got this assignment, or none, and that nothing else in the course changed.
+spec fn is_reassignment(
+  before: Course,
+  after: Course,
+  passage: PassageNumber,
+  assignment: Assignment?,
+) -> Bool {
+  after.assignments.get(passage) == assignment
+    and (every other: PassageNumber {
+      other == passage or after.assignments.get(other) == before.assignments.get(other)
+    })
+    and identical(after.index, before.index)
+    and identical(after.catalog, before.catalog)
+}
+
+// Says that an item that was in use took a name that was free, and that nothing else changed.
+spec fn is_renaming(before: Course, after: Course, item: Item, renamed: Item) -> Bool {
+  before.is_in_use(item)
+    and not before.would_merge(item, renamed)
+    and swaps_names(before.catalog, after.catalog, item, renamed)
+    and identical(after.index, before.index)
+    and identical(after.assignments, before.assignments)
+}
 
 // A teacher who takes the advice gets as many more suitable passages as she was told.
 pub proof fn a_suggestion_keeps_its_promise(

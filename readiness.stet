@@ -1,34 +1,31 @@
 // An index of Greek passages against a class's growing vocabulary and grammar. The caller keeps the
 // texts. It adds each passage's tags, says which lesson teaches what, and asks what can be read.
+//
+// This file has every call that the library offers, each with its claims. To read it without them,
+// run `stet doc readiness.stet --code`.
 
-part laws
+part course_helpers, course_rules, laws
 
 // A panic would end the caller's whole program.
 must only panic explicitly
 
-import ./core/advice {
-  Gain, counts_of, footnotes_with, is_new_in, knows_with, most_useful_word, opened_by, usefulness,
-}
+import ./core/advice { Gain, counts_of, is_new_in, most_useful_word, opened_by, usefulness }
 import ./core/assignments {
   AssignedReading, Assignment, Assignments, are_assigned, assigned_readings,
 }
-import ./core/catalog {
-  Catalog, Item, Kind, keeps_corpus_names, only_adds_corpus_names, swaps_names,
-}
-import ./core/index { Index, PassageNumber, is_first_lesson, is_no_later, one_first_lesson }
+import ./core/catalog { Catalog, Item, Kind, only_adds_corpus_names }
+import ./core/index { Index, PassageNumber, is_first_lesson, is_no_later }
 import ./core/names { BadName, problem_with, read_item }
-import ./core/passage { Passage, Word, are_footnotes, has_item, knows }
-import ./core/plan { ItemId, Lesson, is_reached }
+import ./core/passage { Passage, Word, are_footnotes }
+import ./core/plan { ItemId, Lesson }
 import ./core/readings {
   Reading, are_easiest_first, are_suitable, count_suitable, suitable_passages,
 }
 import ./core/setting { Request, Setting }
-import ./core/sheet {
-  Sheet, additions_are_useful, choose_sheet, is_filled, reports_each_item, starts_with_assigned,
-}
+import ./core/sheet { Sheet, choose_sheet, is_filled, reports_each_item, starts_with_assigned }
 import ./core/tagging {
   BadPassage, TaggedWord, has_tag_meaning, is_acceptable, is_reason, is_tagged_as, number_words,
-  numbering_keeps_the_tags, read_passage, tags_decide_the_word,
+  numbering_keeps_the_tags, read_passage,
 }
 
 // A name is in use if an item of that kind has it now, and is in a passage or a lesson.
@@ -73,40 +70,6 @@ pub type Course { catalog: Catalog, index: Index, assignments: Assignments }
 
   // No call changes a passage, or what a name that it came with means in the next.
   claim every method { keeps_passages(old self, self) }
-
-spec fn keeps_passages(before: Course, after: Course) -> Bool {
-  before.index.passages.size <= after.index.passages.size
-    and (every number, passage in before.index.passages {
-      after.index.passages[number].words == passage.words
-    })
-    and keeps_corpus_names(before.catalog, after.catalog)
-}
-
-// Says whether a passage has all of the caller's words, each with just the tags that it was given.
-spec fn Course.came_with(self, number: PassageNumber, words: [TaggedWord]) -> Bool {
-  number < @index.passages.size
-    and @index.passages[number].words.size == words.size
-    and every at, word in @index.passages[number].words { is_tagged_as(word, words[at], @catalog) }
-}
-
-spec fn is_catalogued(word: Word, items: [Item]) -> Bool {
-  word.dictionary_form < items.size
-    and items[word.dictionary_form].kind == :word
-    and every id in word.grammar { id < items.size and items[id].kind == :topic }
-}
-
-spec fn Course.lesson_of(self, item: Item) -> Lesson? {
-  @index.plan.lesson_of(try @catalog.find(item))
-}
-
-spec fn Course.has_taught(self, kind: Kind, name: Text, lesson: Lesson) -> Bool {
-  is_reached(@lesson_of(Item { kind, name }), lesson)
-}
-
-spec fn Course.passages_with(self, item: Item) -> Int {
-  id = @catalog.find(item) else return 0
-  @index.passages.count(passage => any word in passage.words { has_item(word, id) })
-}
 
 // Makes a course with no passages, in which nothing is taught.
 export fn Course.new() -> Course {
@@ -193,18 +156,6 @@ export fn Course.unteach(edit self, kind: Kind, name: [u8]) -> Size fails BadNam
   @index.count_passages_that_need(id)
 }
 
-// Says that one item went to a lesson, and that no other item or passage changed. A passage holds
-// ids, so each id has to keep its name too.
-spec fn is_move(before: Course, after: Course, item: Item, lesson: Lesson?) -> Bool {
-  after.lesson_of(item) == lesson
-    and (every other: Item {
-      other == item or after.lesson_of(other) == before.lesson_of(other)
-    })
-    and identical(after.index.passages, before.index.passages)
-    and before.catalog.items.is_prefix_of(after.catalog.items)
-    and identical(after.catalog.corpus_names, before.catalog.corpus_names)
-}
-
 // Gives a dictionary form or a grammar topic a new name, in every passage and lesson that has it.
 // Returns how many passages have it. The old name is then free to be taught or given to another
 // item, but if a passage came with it, it still means this item in later passages.
@@ -244,48 +195,12 @@ export fn Course.rename(edit self, kind: Kind, old_name: [u8], new_name: [u8]) -
   item = read_item(kind, old_name) catch problem { fail :bad_old_name(problem) }
   renamed = read_item(kind, new_name) catch problem { fail :bad_new_name(problem) }
   id = @find_in_use(item) else fail :old_name_not_in_use
+  prove @index.count_passages_that_need(id) == @passages_with(item)
 
   // Merging two items could change what's readable, and renaming back wouldn't part them.
   if renamed != item and @find_in_use(renamed) is not none { fail :name_in_use }
   @catalog.swap_names(id, renamed)
   @index.count_passages_that_need(id)
-}
-
-// Returns an item's id if it's in a passage or a lesson. Being in the catalog isn't enough, since a
-// name stays there after it's untaught.
-fn Course.find_in_use(self, item: Item) -> ItemId? {
-  claim result == if @is_in_use(item) { @catalog.find(item) } else { none }
-
-  id = try @catalog.find(item)
-  is_in_lesson = @index.plan.lesson_of(id) is not none
-  if is_in_lesson or @index.count_passages_that_need(id) > 0 { id } else { none }
-}
-
-spec fn Course.is_in_use(self, item: Item) -> Bool {
-  @lesson_of(item) is not none or @passages_with(item) > 0
-}
-
-spec fn Course.would_merge(self, item: Item, renamed: Item) -> Bool {
-  item != renamed and @is_in_use(item) and @is_in_use(renamed)
-}
-
-// Says whether a refusal is true of a rename. If both names are bad, it has to blame the old one.
-spec fn is_rename_reason(refusal: BadRename, old_name: [u8], new_name: [u8]) -> Bool {
-  match refusal {
-    :bad_old_name(problem) => problem_with(old_name) == problem
-    :bad_new_name(problem) => problem_with(old_name) is none and problem_with(new_name) == problem
-    :name_in_use | :old_name_not_in_use =>
-      problem_with(old_name) is none and problem_with(new_name) is none
-  }
-}
-
-// Says that an item that was in use took a name that was free, and that nothing else changed.
-spec fn is_renaming(before: Course, after: Course, item: Item, renamed: Item) -> Bool {
-  before.is_in_use(item)
-    and not before.would_merge(item, renamed)
-    and swaps_names(before.catalog, after.catalog, item, renamed)
-    and identical(after.index, before.index)
-    and identical(after.assignments, before.assignments)
 }
 
 // Returns the first lesson at which a passage can be read with no footnotes. Returns none if it has
@@ -330,44 +245,6 @@ export fn Course.footnotes(self, passage: Int, lesson: Lesson) -> List<Footnote>
 
   found = @index.passages.get(passage) else fail NoSuchPassage { number: passage }
   found.footnotes(@index.plan, lesson).map(at => @footnote(found.words[at], at, lesson))
-}
-
-// Says whether a footnote names a word's dictionary form, says truly whether that's new, and lists
-// exactly the word's untaught topics, once each and in order.
-spec fn Course.explains(self, note: Footnote, word: Word, lesson: Lesson) -> Bool {
-  items = @catalog.items
-  is_catalogued(word, items)
-    and note.dictionary_form == items[word.dictionary_form].name
-    and note.is_new_word == not @has_taught(:word, note.dictionary_form, lesson)
-    and (every name in note.new_grammar {
-      not @has_taught(:topic, name, lesson) and any id in word.grammar { items[id].name == name }
-    })
-    and (every id in word.grammar {
-      @has_taught(:topic, items[id].name, lesson) or note.new_grammar.has(items[id].name)
-    })
-    and every i in 0..note.new_grammar.size {
-      every j in 0..i { note.new_grammar[j] < note.new_grammar[i] }
-    }
-}
-
-fn Course.footnote(self, word: Word, position: Size, lesson: Lesson) -> Footnote {
-  proved require is_catalogued(word, @catalog.items)
-
-  claim result.position == position and @explains(result, word, lesson)
-
-  new_topics = word.grammar.filter(topic => not @index.plan.has_taught(topic, lesson))
-  Footnote {
-    position,
-    dictionary_form: @name_of(word.dictionary_form),
-    is_new_word: not @index.plan.has_taught(word.dictionary_form, lesson),
-    new_grammar: new_topics.map(topic => @name_of(topic)).sorted(),
-  }
-}
-
-fn Course.name_of(self, id: ItemId) -> Text {
-  proved require id < @catalog.items.size
-
-  @catalog.items[id].name
 }
 
 // Returns the passages that need at most `max_footnotes` footnotes at a lesson. Those with the
@@ -450,21 +327,6 @@ export fn Course.unassign(edit self, passage: Int) fails NoSuchPassage {
   @assignments.swap_remove(passage)
 }
 
-// Says that one passage got this assignment, or none, and that nothing else in the course changed.
-spec fn is_reassignment(
-  before: Course,
-  after: Course,
-  passage: PassageNumber,
-  assignment: Assignment?,
-) -> Bool {
-  after.assignments.get(passage) == assignment
-    and (every other: PassageNumber {
-      other == passage or after.assignments.get(other) == before.assignments.get(other)
-    })
-    and identical(after.index, before.index)
-    and identical(after.catalog, before.catalog)
-}
-
 // Returns every assigned passage, by lesson and then by number, with the footnotes that it needs as
 // the lessons stand now.
 export fn Course.assigned_readings(self) -> List<AssignedReading> {
@@ -505,14 +367,4 @@ export fn Course.reading_sheet(
   claim starts_with_assigned(asked, result.passages) and is_filled(asked, result.passages)
 
   choose_sheet(@setting(Request { lesson, max_footnotes, min_length, max_total_length }))
-}
-
-fn Course.setting(self, request: Request) -> Setting {
-  Setting {
-    request,
-    passages: @index.passages,
-    plan: @index.plan,
-    assignments: @assignments,
-    catalog: @catalog,
-  }
 }
