@@ -9,7 +9,7 @@ part course_helpers, course_rules, laws
 // A panic would end the caller's whole program.
 must only panic explicitly
 
-import ./core/advice { Gain, counts_of, is_new_in, most_useful_word, opened_by, usefulness }
+import ./core/advice { Gain, has_taught_every_form, is_most_useful, most_useful_word }
 import ./core/assignments {
   AssignedReading, Assignment, Assignments, are_assigned, assigned_readings,
 }
@@ -266,32 +266,10 @@ export fn Course.next_word(self, lesson: Lesson, max_footnotes: u32) -> Suggesti
   claim never panics except [advice.add_gains]
 
   claim if result is some(next) {
-    (any form, item in @catalog.items {
-      item.name == next.dictionary_form
-        and not @index.plan.has_taught(form, lesson)
-        and opened_by(form, @index.passages, @index.plan, lesson, max_footnotes)
-          == next.gain.passages_opened
-    })
-      and every other: ItemId {
-        opened_by(other, @index.passages, @index.plan, lesson, max_footnotes)
-          <= next.gain.passages_opened
-      }
-  } else {
-    every passage in @index.passages {
-      every word in passage.words { @index.plan.has_taught(word.dictionary_form, lesson) }
-    }
-  }
-
-  // It's a dictionary form from a passage, all three counts are right, and no word has better ones.
-  claim if result is some(next) {
     @catalog.find(Item { kind: :word, name: next.dictionary_form }) is some(form)
-      and (any passage in @index.passages { is_new_in(form, passage, @index.plan, lesson) })
-      and counts_of(next.gain)
-        == usefulness(form, @index.passages, @index.plan, lesson, max_footnotes)
-      and every other: ItemId {
-        usefulness(other, @index.passages, @index.plan, lesson, max_footnotes)
-          <= counts_of(next.gain)
-      }
+      and is_most_useful(form, next.gain, @index.passages, @index.plan, lesson, max_footnotes)
+  } else {
+    has_taught_every_form(@index.passages, @index.plan, lesson)
   }
 
   (form, gain) = try most_useful_word(@index.passages, @index.plan, lesson, max_footnotes)

@@ -28,7 +28,7 @@ pub spec fn footnotes_with(form: ItemId, passage: Passage, plan: Plan, lesson: L
 }
 
 // How many passages need too many footnotes now, and wouldn't if a dictionary form were taught.
-pub spec fn opened_by(
+spec fn opened_by(
   form: ItemId,
   passages: [Passage],
   plan: Plan,
@@ -42,19 +42,19 @@ pub spec fn opened_by(
   })
 }
 
-pub spec fn is_new_in(form: ItemId, passage: Passage, plan: Plan, lesson: Lesson) -> Bool {
+spec fn is_new_in(form: ItemId, passage: Passage, plan: Plan, lesson: Lesson) -> Bool {
   not plan.has_taught(form, lesson) and any word in passage.words { word.dictionary_form == form }
 }
 
 // How many footnotes would go, in all passages, if a dictionary form were taught.
-pub spec fn removed_by(form: ItemId, passages: [Passage], plan: Plan, lesson: Lesson) -> Int {
+spec fn removed_by(form: ItemId, passages: [Passage], plan: Plan, lesson: Lesson) -> Int {
   passages.sum(passage => {
     passage.count_footnotes(plan, lesson) - footnotes_with(form, passage, plan, lesson)
   })
 }
 
 // The three counts of a Gain, in the order that they're compared.
-pub spec fn usefulness(
+spec fn usefulness(
   form: ItemId,
   passages: [Passage],
   plan: Plan,
@@ -68,8 +68,32 @@ pub spec fn usefulness(
   )
 }
 
-pub spec fn counts_of(gain: Gain) -> (Int, Int, Int) {
+spec fn counts_of(gain: Gain) -> (Int, Int, Int) {
   (gain.passages_opened, gain.footnotes_removed, gain.passages_with_word)
+}
+
+// **Rule 6.** The word is untaught and in a passage, all three of its counts are right, and no word
+// has better ones. So none would open more passages, and the other two counts break a tie.
+pub spec fn is_most_useful(
+  form: ItemId,
+  gain: Gain,
+  passages: [Passage],
+  plan: Plan,
+  lesson: Lesson,
+  max_footnotes: Int,
+) -> Bool {
+  (any passage in passages { is_new_in(form, passage, plan, lesson) })
+    and counts_of(gain) == usefulness(form, passages, plan, lesson, max_footnotes)
+    and every other: ItemId {
+      usefulness(other, passages, plan, lesson, max_footnotes) <= counts_of(gain)
+    }
+}
+
+// This is the only reason for there to be no suggestion.
+pub spec fn has_taught_every_form(passages: [Passage], plan: Plan, lesson: Lesson) -> Bool {
+  every passage in passages {
+    every word in passage.words { plan.has_taught(word.dictionary_form, lesson) }
+  }
 }
 
 // Returns none if every dictionary form in the passages has been taught. Gains are compared by
@@ -80,25 +104,10 @@ pub fn most_useful_word(
   lesson: Lesson,
   max_footnotes: u32,
 ) -> (ItemId, Gain)? {
-  // **Rule 6.** No other word would open up more passages.
   claim if result is some((best, gain)) {
-    (any passage in passages { is_new_in(best, passage, plan, lesson) })
-      and gain.passages_opened == opened_by(best, passages, plan, lesson, max_footnotes)
-      and every other: ItemId {
-        opened_by(other, passages, plan, lesson, max_footnotes) <= gain.passages_opened
-      }
+    is_most_useful(best, gain, passages, plan, lesson, max_footnotes)
   } else {
-    every passage in passages {
-      every word in passage.words { plan.has_taught(word.dictionary_form, lesson) }
-    }
-  }
-
-  // All three counts are right, and the other two break a tie.
-  claim if result is some((best, gain)) {
-    counts_of(gain) == usefulness(best, passages, plan, lesson, max_footnotes)
-      and every other: ItemId {
-        usefulness(other, passages, plan, lesson, max_footnotes) <= counts_of(gain)
-      }
+    has_taught_every_form(passages, plan, lesson)
   }
 
   candidates = gains(passages, plan, lesson, max_footnotes).into_list()
