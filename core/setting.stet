@@ -46,19 +46,20 @@ pub data Candidate {
   items: List<ItemId>,
 }
 
-pub spec fn Setting.is_true(self, candidate: Candidate) -> Bool {
-  number = candidate.passage
-  number < @passages.size
-    and candidate.footnote_count == @passages[number].count_footnotes(@plan, @request.lesson)
-    and candidate.length == @passages[number].words.size
-    and has_no_repeats(candidate.items)
-    and every id: ItemId { candidate.items.has(id) == @practises(number, id) }
+// Says that a candidate has the footnote count, the length and the items that its passage has.
+pub spec fn Candidate.describes_its_passage(self, setting: Setting) -> Bool {
+  @passage < setting.passages.size
+    and @footnote_count
+      == setting.passages[@passage].count_footnotes(setting.plan, setting.request.lesson)
+    and @length == setting.passages[@passage].words.size
+    and has_no_repeats(@items)
+    and every id: ItemId { @items.has(id) == setting.practises(@passage, id) }
 }
 
 pub fn Setting.candidate(self, number: PassageNumber) -> Candidate {
   proved require number < @passages.size
 
-  claim result.passage == number and @is_true(result)
+  claim result.passage == number and result.describes_its_passage(self)
 
   passage = @passages[number]
   Candidate {
@@ -70,7 +71,10 @@ pub fn Setting.candidate(self, number: PassageNumber) -> Candidate {
 }
 
 pub fn Setting.eligible_candidates(self) -> List<Candidate> {
-  claim every candidate in result { @is_true(candidate) and @is_eligible(candidate.passage) }
+  claim every candidate in result {
+    candidate.describes_its_passage(self) and @is_eligible(candidate.passage)
+  }
+
   claim every number in 0..@passages.size {
     if @is_eligible(number) {
       any candidate in result { candidate.passage == number }
@@ -96,32 +100,4 @@ pub fn Setting.eligible_candidates(self) -> List<Candidate> {
   }
 
   eligible
-}
-
-// Returns how many of the candidates practise each item.
-pub fn count_by_item(candidates: [Candidate], item_count: Size) -> List<Size> {
-  proved require every candidate in candidates {
-    has_no_repeats(candidate.items) and every id in candidate.items { id < item_count }
-  }
-
-  claim never panics
-  claim result.size == item_count
-  claim every id, count in result {
-    count == candidates.count(candidate => candidate.items.has(id))
-  }
-
-  var counts: List<Size> = List.filled(item_count, 0)
-  for at, candidate in candidates {
-    for step, practised in candidate.items {
-      invariant every id, count in counts {
-        count
-          == candidates[..at].count(done => done.items.has(id))
-            + Int(candidate.items[..step].has(id))
-      }
-
-      counts[practised] += 1
-    }
-  }
-
-  counts
 }

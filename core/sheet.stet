@@ -6,7 +6,7 @@ import ./catalog { Item, comes_before }
 import ./index { PassageNumber }
 import ./passage { has_no_repeats }
 import ./plan { ItemId }
-import ./setting { Candidate, Setting, count_by_item }
+import ./setting { Candidate, Setting }
 
 pub data SheetPassage {
   passage: PassageNumber,
@@ -35,7 +35,8 @@ pub data Sheet {
 // A sheet so far. `is_practised` has a place for each item in the catalog.
 data Draft { passages: List<SheetPassage>, total_length: Size, is_practised: List<Bool> }
 
-spec fn Draft.is_true(self, setting: Setting) -> Bool {
+// Says that each entry, the total length and the practised items are right for the passages so far.
+spec fn Draft.reports_its_passages(self, setting: Setting) -> Bool {
   setting.has_catalogued_plan()
     and @is_practised.size == setting.catalog.items.size
     and (every id, is_done in @is_practised { is_done == is_practised_on(setting, @passages, id) })
@@ -44,9 +45,9 @@ spec fn Draft.is_true(self, setting: Setting) -> Bool {
 }
 
 fn Draft.add(edit self, candidate: Candidate, setting: Setting) {
-  proved require @is_true(setting) and setting.is_true(candidate)
+  proved require @reports_its_passages(setting) and candidate.describes_its_passage(setting)
 
-  claim @is_true(setting)
+  claim @reports_its_passages(setting)
   claim @passages.size == (old @passages).size + 1 and (old @passages).is_prefix_of(@passages)
   claim @passages[@passages.size - 1].passage == candidate.passage
   claim @passages[@passages.size - 1].is_assigned == setting.assignments.has(candidate.passage)
@@ -65,7 +66,7 @@ fn Draft.add(edit self, candidate: Candidate, setting: Setting) {
 
 // Returns a candidate as it's reported if it comes next on the sheet.
 fn Draft.entry_for(self, candidate: Candidate, setting: Setting) -> SheetPassage {
-  proved require @is_true(setting) and setting.is_true(candidate)
+  proved require @reports_its_passages(setting) and candidate.describes_its_passage(setting)
 
   claim result.passage == candidate.passage and is_reported(setting, @passages, result)
 
@@ -113,12 +114,12 @@ fn Draft.rank(self, candidate: Candidate) -> (Int, Int, Int, Int) {
 }
 
 // Says whether the candidates are eligible, and include every passage that could be added.
-spec fn are_open(setting: Setting, sheet: [SheetPassage], candidates: [Candidate]) -> Bool {
+spec fn are_open(setting: Setting, entries: [SheetPassage], candidates: [Candidate]) -> Bool {
   (every candidate in candidates {
-    setting.is_true(candidate) and setting.is_eligible(candidate.passage)
+    candidate.describes_its_passage(setting) and setting.is_eligible(candidate.passage)
   })
     and every number in 0..setting.passages.size {
-      if is_addable(setting, sheet, number) {
+      if is_addable(setting, entries, number) {
         any candidate in candidates { candidate.passage == number }
       }
     }
@@ -127,12 +128,12 @@ spec fn are_open(setting: Setting, sheet: [SheetPassage], candidates: [Candidate
 // Drops the candidates that can't be added, which they never can again, since a sheet only grows.
 // Returns the best one that's left.
 fn Draft.best_of(self, edit candidates: List<Candidate>, setting: Setting) -> Candidate? {
-  proved require @is_true(setting) and are_open(setting, @passages, candidates)
+  proved require @reports_its_passages(setting) and are_open(setting, @passages, candidates)
 
   claim never panics
   claim are_open(setting, @passages, candidates)
   claim if result is some(best) {
-    setting.is_true(best)
+    best.describes_its_passage(setting)
       and setting.is_eligible(best.passage)
       and is_best_addition(setting, @passages, best.passage)
   } else {
@@ -187,7 +188,7 @@ pub fn choose_sheet(setting: Setting) -> Sheet {
     decreases draft.is_practised.count_of(false)
 
     // The draft is reported truly, and no passage that could be added has been dropped.
-    invariant draft.is_true(setting) and are_open(setting, draft.passages, candidates)
+    invariant draft.reports_its_passages(setting) and are_open(setting, draft.passages, candidates)
 
     // Each addition was the best when it was made.
     invariant every at, entry in draft.passages {
@@ -209,7 +210,7 @@ pub fn choose_sheet(setting: Setting) -> Sheet {
 fn assigned_part(setting: Setting) -> Draft {
   proved require setting.has_catalogued_plan()
 
-  claim result.is_true(setting) and starts_with_assigned(setting, result.passages)
+  claim result.reports_its_passages(setting) and starts_with_assigned(setting, result.passages)
   claim every entry in result.passages { entry.is_assigned }
 
   is_practised = List.filled(setting.catalog.items.size, false)
@@ -225,9 +226,37 @@ fn assigned_part(setting: Setting) -> Draft {
   draft
 }
 
+// Returns how many of the candidates practise each item.
+fn count_by_item(candidates: [Candidate], item_count: Size) -> List<Size> {
+  proved require every candidate in candidates {
+    has_no_repeats(candidate.items) and every id in candidate.items { id < item_count }
+  }
+
+  claim never panics
+  claim result.size == item_count
+  claim every id, count in result {
+    count == candidates.count(candidate => candidate.items.has(id))
+  }
+
+  var counts: List<Size> = List.filled(item_count, 0)
+  for at, candidate in candidates {
+    for step, practised in candidate.items {
+      invariant every id, count in counts {
+        count
+          == candidates[..at].count(done => done.items.has(id))
+            + Int(candidate.items[..step].has(id))
+      }
+
+      counts[practised] += 1
+    }
+  }
+
+  counts
+}
+
 // `counts` says how many eligible passages practise each item.
 fn Draft.unpractised(self, counts: [Size], setting: Setting) -> List<UnpractisedItem> {
-  proved require @is_true(setting) and counts.size == @is_practised.size
+  proved require @reports_its_passages(setting) and counts.size == @is_practised.size
   proved require every id, count in counts { count == setting.count_eligible_for(id) }
 
   claim are_left(setting, @passages, result)

@@ -24,7 +24,9 @@ proof fn count_through_all_ids(ids: [ItemId], is_practised: [Bool]) {
 
 // A draft judges a candidate as the rules do.
 proof fn draft_follows_the_rules(draft: Draft, candidate: Candidate, setting: Setting) {
-  require draft.is_true(setting), setting.is_true(candidate), setting.is_eligible(candidate.passage)
+  require draft.reports_its_passages(setting),
+    candidate.describes_its_passage(setting),
+    setting.is_eligible(candidate.passage)
 
   claim every id in candidate.items { id < draft.is_practised.size }
   claim draft.can_add(candidate, setting) == is_addable(setting, draft.passages, candidate.passage)
@@ -57,7 +59,7 @@ proof fn still_open(
 
 // Practising something new leaves fewer items to practise, which is why the additions end.
 proof fn fewer_are_left(setting: Setting, before: Draft, after: Draft, number: PassageNumber) {
-  require before.is_true(setting), after.is_true(setting)
+  require before.reports_its_passages(setting), after.reports_its_passages(setting)
   require is_best_addition(setting, before.passages, number)
   require before.passages.is_prefix_of(after.passages)
   require any entry in after.passages { entry.passage == number }
