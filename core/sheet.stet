@@ -44,6 +44,116 @@ spec fn Draft.reports_its_passages(self, setting: Setting) -> Bool {
     and every at, entry in @passages { is_reported(setting, @passages[..at], entry) }
 }
 
+pub fn choose_sheet(setting: Setting) -> Sheet {
+  proved require setting.has_catalogued_plan()
+
+  claim never panics except [Draft.add]
+  claim terminates
+  claim reports_each_item(setting, result)
+  claim starts_with_assigned(setting, result.passages) and is_filled(setting, result.passages)
+
+  var draft = assigned_part(setting), candidates = setting.eligible_candidates()
+  counts = count_by_item(candidates, setting.catalog.items.size)
+  loop {
+    decreases draft.is_practised.count_of(false)
+
+    // The draft is reported truly, and no passage that could be added has been dropped.
+    invariant draft.reports_its_passages(setting) and are_open(setting, draft.passages, candidates)
+
+    // Each addition was the best when it was made.
+    invariant every at, entry in draft.passages {
+      entry.is_assigned or is_best_addition(setting, draft.passages[..at], entry.passage)
+    }
+
+    draft.drop_unaddable(edit candidates, setting)
+    best = draft.best_of(candidates, setting) else break
+    spec before = draft
+    draft.add(best, setting)
+    proof fewer_are_left(setting, before, draft, best.passage)
+    proof still_open(setting, before.passages, draft.passages, candidates)
+  }
+
+  unpractised = draft.unpractised(counts, setting)
+  Sheet { passages: draft.passages, total_length: draft.total_length, unpractised }
+}
+
+// A sheet starts with the passages that are assigned to its lesson, whatever their footnotes or
+// length.
+fn assigned_part(setting: Setting) -> Draft {
+  proved require setting.has_catalogued_plan()
+
+  claim result.reports_its_passages(setting) and starts_with_assigned(setting, result.passages)
+  claim every entry in result.passages { entry.is_assigned }
+
+  is_practised = List.filled(setting.catalog.items.size, false)
+  var draft = Draft { passages: [], total_length: 0, is_practised }
+  for number in 0..setting.passages.size {
+    invariant every entry in draft.passages { entry.is_assigned and entry.passage < number }
+
+    if setting.assignments.get(number)?.lesson == setting.request.lesson {
+      draft.add(setting.candidate(number), setting)
+    }
+  }
+
+  draft
+}
+
+// A sheet only grows, so a candidate that can't be added now never can again.
+fn Draft.drop_unaddable(self, edit candidates: List<Candidate>, setting: Setting) {
+  proved require @reports_its_passages(setting) and are_open(setting, @passages, candidates)
+
+  claim never panics
+  claim are_open(setting, @passages, candidates)
+  claim are_addable(setting, @passages, candidates)
+
+  proof draft_follows_the_rules(self, candidates, setting)
+  candidates.retain(candidate => @can_add(candidate, setting))
+  prove every candidate in candidates {
+    (old candidates).has(candidate) and @can_add(candidate, setting)
+  }
+}
+
+// Says whether a candidate fits, and would practise another item.
+fn Draft.can_add(self, candidate: Candidate, setting: Setting) -> Bool {
+  proved require every id in candidate.items { id < @is_practised.size }
+
+  claim never panics
+
+  @total_length + candidate.length <= setting.request.max_total_length
+    and candidate.items.any(id => not @is_practised[id])
+}
+
+// Returns the candidate to add next, or none if there are no candidates.
+fn Draft.best_of(self, candidates: [Candidate], setting: Setting) -> Candidate? {
+  proved require @reports_its_passages(setting) and are_open(setting, @passages, candidates)
+  proved require are_addable(setting, @passages, candidates)
+
+  claim never panics
+  claim if result is some(best) {
+    best.describes_its_passage(setting)
+      and setting.is_eligible(best.passage)
+      and is_best_addition(setting, @passages, best.passage)
+  } else {
+    every number in 0..setting.passages.size { not is_addable(setting, @passages, number) }
+  }
+
+  proof draft_follows_the_rules(self, candidates, setting)
+  ranks = candidates.map(candidate => @rank(candidate))
+  at = try ranks.find_min_by(rank => rank)
+  proof lowest_rank_is_best(setting, @passages, candidates, ranks, at)
+  candidates[at]
+}
+
+// The candidate with the lowest rank is added first.
+fn Draft.rank(self, candidate: Candidate) -> (Int, Int, Int, Int) {
+  proved require every id in candidate.items { id < @is_practised.size }
+
+  claim never panics
+
+  new_count = candidate.items.count(id => not @is_practised[id])
+  (-new_count, candidate.footnote_count, candidate.length, candidate.passage)
+}
+
 fn Draft.add(edit self, candidate: Candidate, setting: Setting) {
   proved require @reports_its_passages(setting) and candidate.describes_its_passage(setting)
 
@@ -91,139 +201,6 @@ fn Draft.new_ids(self, candidate: Candidate) -> List<ItemId> {
   claim never panics
 
   candidate.items.filter(id => not @is_practised[id])
-}
-
-// Says whether a candidate fits, and would practise another item.
-fn Draft.can_add(self, candidate: Candidate, setting: Setting) -> Bool {
-  proved require every id in candidate.items { id < @is_practised.size }
-
-  claim never panics
-
-  @total_length + candidate.length <= setting.request.max_total_length
-    and candidate.items.any(id => not @is_practised[id])
-}
-
-// The candidate with the lowest rank is added first.
-fn Draft.rank(self, candidate: Candidate) -> (Int, Int, Int, Int) {
-  proved require every id in candidate.items { id < @is_practised.size }
-
-  claim never panics
-
-  new_count = candidate.items.count(id => not @is_practised[id])
-  (-new_count, candidate.footnote_count, candidate.length, candidate.passage)
-}
-
-// Says whether the candidates are eligible, and include every passage that could be added.
-spec fn are_open(setting: Setting, entries: [SheetPassage], candidates: [Candidate]) -> Bool {
-  (every candidate in candidates {
-    candidate.describes_its_passage(setting) and setting.is_eligible(candidate.passage)
-  })
-    and every number in 0..setting.passages.size {
-      if is_addable(setting, entries, number) {
-        any candidate in candidates { candidate.passage == number }
-      }
-    }
-}
-
-// Drops the candidates that can't be added, which they never can again, since a sheet only grows.
-// Returns the best one that's left.
-fn Draft.best_of(self, edit candidates: List<Candidate>, setting: Setting) -> Candidate? {
-  proved require @reports_its_passages(setting) and are_open(setting, @passages, candidates)
-
-  claim never panics
-  claim are_open(setting, @passages, candidates)
-  claim if result is some(best) {
-    best.describes_its_passage(setting)
-      and setting.is_eligible(best.passage)
-      and is_best_addition(setting, @passages, best.passage)
-  } else {
-    every number in 0..setting.passages.size { not is_addable(setting, @passages, number) }
-  }
-
-  prove every candidate in candidates {
-    (every id in candidate.items { id < @is_practised.size })
-      and @can_add(candidate, setting) == is_addable(setting, @passages, candidate.passage)
-      and @rank(candidate) == place_of(setting, @passages, candidate.passage)
-  } by {
-    draft_follows_the_rules(self, candidate, setting)
-  }
-
-  candidates.retain(candidate => @can_add(candidate, setting))
-  prove every candidate in candidates {
-    (old candidates).has(candidate) and @can_add(candidate, setting)
-  }
-
-  prove every candidate in candidates {
-    is_addable(setting, @passages, candidate.passage)
-      and @rank(candidate) == place_of(setting, @passages, candidate.passage)
-  }
-
-  prove are_open(setting, @passages, candidates)
-
-  ranks = candidates.map(candidate => @rank(candidate))
-  prove every at, rank in ranks { rank == place_of(setting, @passages, candidates[at].passage) }
-  at = try ranks.find_min_by(rank => rank)
-  prove 0 <= at < candidates.size
-  prove every rank in ranks { ranks[at] <= rank }
-  prove is_addable(setting, @passages, candidates[at].passage)
-  prove every candidate in candidates {
-    place_of(setting, @passages, candidates[at].passage)
-      <= place_of(setting, @passages, candidate.passage)
-  }
-
-  candidates[at]
-}
-
-pub fn choose_sheet(setting: Setting) -> Sheet {
-  proved require setting.has_catalogued_plan()
-
-  claim never panics except [Draft.add]
-  claim terminates
-  claim reports_each_item(setting, result)
-  claim starts_with_assigned(setting, result.passages) and is_filled(setting, result.passages)
-
-  var draft = assigned_part(setting), candidates = setting.eligible_candidates()
-  counts = count_by_item(candidates, setting.catalog.items.size)
-  while draft.best_of(edit candidates, setting) is some(best) {
-    decreases draft.is_practised.count_of(false)
-
-    // The draft is reported truly, and no passage that could be added has been dropped.
-    invariant draft.reports_its_passages(setting) and are_open(setting, draft.passages, candidates)
-
-    // Each addition was the best when it was made.
-    invariant every at, entry in draft.passages {
-      entry.is_assigned or is_best_addition(setting, draft.passages[..at], entry.passage)
-    }
-
-    spec before = draft
-    draft.add(best, setting)
-    proof fewer_are_left(setting, before, draft, best.passage)
-    proof still_open(setting, before.passages, draft.passages, candidates)
-  }
-
-  unpractised = draft.unpractised(counts, setting)
-  Sheet { passages: draft.passages, total_length: draft.total_length, unpractised }
-}
-
-// A sheet starts with the passages that are assigned to its lesson, whatever their footnotes or
-// length.
-fn assigned_part(setting: Setting) -> Draft {
-  proved require setting.has_catalogued_plan()
-
-  claim result.reports_its_passages(setting) and starts_with_assigned(setting, result.passages)
-  claim every entry in result.passages { entry.is_assigned }
-
-  is_practised = List.filled(setting.catalog.items.size, false)
-  var draft = Draft { passages: [], total_length: 0, is_practised }
-  for number in 0..setting.passages.size {
-    invariant every entry in draft.passages { entry.is_assigned and entry.passage < number }
-
-    if setting.assignments.get(number)?.lesson == setting.request.lesson {
-      draft.add(setting.candidate(number), setting)
-    }
-  }
-
-  draft
 }
 
 // Returns how many of the candidates practise each item.

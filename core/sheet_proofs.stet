@@ -1,6 +1,22 @@
-// Lemmas for the sheet's claims.
+// What the sheet's claims need along the way: terms for its candidates, and lemmas.
 
 part of sheet
+
+// Says whether the candidates are eligible, and include every passage that could be added.
+spec fn are_open(setting: Setting, entries: [SheetPassage], candidates: [Candidate]) -> Bool {
+  (every candidate in candidates {
+    candidate.describes_its_passage(setting) and setting.is_eligible(candidate.passage)
+  })
+    and every number in 0..setting.passages.size {
+      if is_addable(setting, entries, number) {
+        any candidate in candidates { candidate.passage == number }
+      }
+    }
+}
+
+spec fn are_addable(setting: Setting, entries: [SheetPassage], candidates: [Candidate]) -> Bool {
+  every candidate in candidates { is_addable(setting, entries, candidate.passage) }
+}
 
 // Counting through a list of ids gives the same as counting through all ids.
 proof fn count_through_all_ids(ids: [ItemId], is_practised: [Bool]) {
@@ -22,8 +38,7 @@ proof fn count_through_all_ids(ids: [ItemId], is_practised: [Bool]) {
   }
 }
 
-// A draft judges a candidate as the rules do.
-proof fn draft_follows_the_rules(draft: Draft, candidate: Candidate, setting: Setting) {
+proof fn candidate_is_judged_by_the_rules(draft: Draft, candidate: Candidate, setting: Setting) {
   require draft.reports_its_passages(setting),
     candidate.describes_its_passage(setting),
     setting.is_eligible(candidate.passage)
@@ -42,6 +57,42 @@ proof fn draft_follows_the_rules(draft: Draft, candidate: Candidate, setting: Se
   }
 
   count_through_all_ids(candidate.items, draft.is_practised)
+}
+
+// A draft judges each candidate as the rules do.
+proof fn draft_follows_the_rules(draft: Draft, candidates: [Candidate], setting: Setting) {
+  require draft.reports_its_passages(setting), are_open(setting, draft.passages, candidates)
+
+  claim every candidate in candidates {
+    (every id in candidate.items { id < draft.is_practised.size })
+      and draft.can_add(candidate, setting)
+        == is_addable(setting, draft.passages, candidate.passage)
+      and draft.rank(candidate) == place_of(setting, draft.passages, candidate.passage)
+  } by {
+    candidate_is_judged_by_the_rules(draft, candidate, setting)
+  }
+}
+
+// The candidates are just the passages that could be added, so the best of them is the best of all.
+proof fn lowest_rank_is_best(
+  setting: Setting,
+  entries: [SheetPassage],
+  candidates: [Candidate],
+  ranks: [(Int, Int, Int, Int)],
+  best: Int,
+) {
+  require are_open(setting, entries, candidates), are_addable(setting, entries, candidates)
+  require ranks.size == candidates.size, 0 <= best < ranks.size
+  require every at, rank in ranks { rank == place_of(setting, entries, candidates[at].passage) }
+  require every rank in ranks { ranks[best] <= rank }
+
+  claim is_best_addition(setting, entries, candidates[best].passage)
+
+  prove is_addable(setting, entries, candidates[best].passage)
+  prove every candidate in candidates {
+    place_of(setting, entries, candidates[best].passage)
+      <= place_of(setting, entries, candidate.passage)
+  }
 }
 
 // A passage that can't be added to a sheet can't be added to a longer one.
