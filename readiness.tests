@@ -1,17 +1,12 @@
 import ./core/tagging { BadTag }
-
-// Adds a passage that's written like "λόγος:nominative:singular καί".
-fn Course.add(edit self, text: Str) -> PassageNumber { @add_words(text.words().list()) }
-
-// Takes the words one by one, so that their names can have spaces.
-fn Course.add_words(edit self, words: [Str]) -> PassageNumber {
-  names = words.map(word => word.bytes.split(':').list())
-  @add_passage(names.map(tags => TaggedWord { dictionary_form: tags[0], grammar: tags[1..] }))
+import ./tests/support/answers { all_answers, first_lessons, listed, noted, written }
+import ./tests/support/courses {
+  add, add_words, course_of, fully_taught_course, johannine_course, partly_taught_course,
 }
 
 test "a passage's first lesson follows its words and topics as they're moved" {
   var course = Course.new()
-  expect course.add("ὁ:nominative λόγος:nominative") == 0
+  expect add(edit course, "ὁ:nominative λόγος:nominative") == 0
   expect course.teach(:word, "ὁ", 1) == 1 and course.teach(:word, "λόγος", 2) == 1
   expect course.first_lesson(0) is none
 
@@ -27,7 +22,7 @@ test "a verb isn't known while any one of its tags is untaught" {
   topics = ["aorist", "passive", "participle", "genitive", "masculine", "plural"]
   missing = each(topics)
   var course = Course.new()
-  _ = course.add("λύω:{topics.join(":")}")
+  _ = add(edit course, "λύω:{topics.join(":")}")
   _ = course.teach(:word, "λύω", 1)
   for topic in topics {
     if topic != missing { _ = course.teach(:topic, topic, 1) }
@@ -40,7 +35,7 @@ test "a verb isn't known while any one of its tags is untaught" {
 
 test "long names that differ only at their ends are different" {
   var course = Course.new()
-  _ = course.add("προσκαρτέρησις:third-declension-singular")
+  _ = add(edit course, "προσκαρτέρησις:third-declension-singular")
   expect course.teach(:word, "προσκαρτερέω", 1) == 0
   expect course.teach(:topic, "third-declension-plural", 1) == 0
   expect course.teach(:word, "προσκαρτέρησις", 2) == 1
@@ -50,7 +45,7 @@ test "long names that differ only at their ends are different" {
 
 test "the last word of a long passage counts" {
   var course = Course.new()
-  _ = course.add("καί ".repeat(5000) + "ἀμήν")
+  _ = add(edit course, "καί ".repeat(5000) + "ἀμήν")
   _ = course.teach(:word, "καί", 1)
   expect course.first_lesson(0) is none
   expect course.footnotes(0, 1).map(note => note.position) == [5000]
@@ -59,29 +54,29 @@ test "the last word of a long passage counts" {
 test "lessons can be arranged before the passages are added" {
   var course = Course.new()
   expect course.teach(:word, "καί", 3) == 0
-  expect course.first_lesson(course.add("καί")) == 3
+  expect course.first_lesson(add(edit course, "καί")) == 3
 }
 
 test "a word that's typed with another encoding of its accent is still taught" {
   var course = Course.new()
-  _ = course.add("λ\u{1f79}γος")
+  _ = add(edit course, "λ\u{1f79}γος")
   expect course.teach(:word, "λ\u{3cc}γος", 1) == 1
   expect course.first_lesson(0) == 1
 }
 
 test "teaching a topic doesn't teach the word of that name" {
   var course = Course.new()
-  _ = course.add("εἰμί")
+  _ = add(edit course, "εἰμί")
   expect course.teach(:topic, "εἰμί", 1) == 0 and course.unteach(:word, "λέγω") == 0
   expect course.first_lesson(0) is none
 }
 
 test "a refused passage takes no number" {
   var course = Course.new()
-  expect course.add("") fails :no_words
-  expect course.add("καί λόγος:") fails :bad_tag(BadTag { position: 1, problem: :blank })
-  expect course.add(":dative") fails :bad_tag(BadTag { position: 0, problem: :blank })
-  expect course.add("καί") == 0
+  expect add(edit course, "") fails :no_words
+  expect add(edit course, "καί λόγος:") fails :bad_tag(BadTag { position: 1, problem: :blank })
+  expect add(edit course, ":dative") fails :bad_tag(BadTag { position: 0, problem: :blank })
+  expect add(edit course, "καί") == 0
   expect course.first_lesson(each(-1, 1, Int.max_value())) fails NoSuchPassage { .. }
 }
 
@@ -93,7 +88,7 @@ test "a name that can't be read is refused" {
 
 test "a footnote says whether the word, its grammar or both are new" {
   var course = Course.new()
-  _ = course.add("λέγω:present:active καί λόγος:singular:dative ὁ λέγω:active:present")
+  _ = add(edit course, "λέγω:present:active καί λόγος:singular:dative ὁ λέγω:active:present")
   for word in ["λόγος", "ὁ"] { _ = course.teach(:word, word, 1) }
   _ = course.teach(:topic, "singular", 1)
   _ = course.teach(:topic, "dative", 2)
@@ -114,7 +109,7 @@ test "a footnote says whether the word, its grammar or both are new" {
 
 test "a footnote lists every untaught topic of a verb, once each" {
   var course = Course.new()
-  _ = course.add("λύω:aorist:passive:participle:genitive:masculine:plural:aorist")
+  _ = add(edit course, "λύω:aorist:passive:participle:genitive:masculine:plural:aorist")
   expect course.footnotes(0, 1)[0].new_grammar
     == ["aorist", "genitive", "masculine", "participle", "passive", "plural"]
 
@@ -135,7 +130,7 @@ test "a word gets a footnote for each set of topics that it has" {
 
 test "suitable passages come with the fewest footnotes first" {
   var course = Course.new()
-  for text in ["ὁ θεός ἀγάπη", "ὁ λόγος ὁ λόγος", "ὁ", "ὁ θεός"] { _ = course.add(text) }
+  for text in ["ὁ θεός ἀγάπη", "ὁ λόγος ὁ λόγος", "ὁ", "ὁ θεός"] { _ = add(edit course, text) }
   _ = course.teach(:word, "ὁ", 1)
   expect course.suitable_passages(0, 0).is_empty()
   expect course.suitable_passages(1, 0) == [Reading { passage: 2, footnote_count: 0 }]
@@ -144,17 +139,11 @@ test "suitable passages come with the fewest footnotes first" {
     == [2, 1, 3, 0]
 }
 
-fn course_of(passages: [Str]) -> Course {
-  var course = Course.new()
-  for text in passages { _ = course.add(text) }
-  course
-}
-
 test "the order holds for passages with many footnotes, and among many ties" {
   sizes = List.filled_by(200, number => 1 + number * 17 % 40)
   var course = Course.new()
   for size in sizes {
-    _ = course.add(List.filled_by(size, at => "λόγος{at}").join(" "))
+    _ = add(edit course, List.filled_by(size, at => "λόγος{at}").join(" "))
   }
 
   var expected = List<Reading>()
@@ -197,7 +186,7 @@ test "a full tie goes to the word that comes first, whatever was planned or name
   var course = Course.new()
   forms = List.filled_by(100, at => "λόγος{at * 37 % 100}")
   for form in forms.sorted() { _ = course.teach(:word, form, 9) }
-  for half in forms.chunks(50) { _ = course.add(half.join(" ")) }
+  for half in forms.chunks(50) { _ = add(edit course, half.join(" ")) }
   for form in forms {
     expect course.next_word(1, 100)?.dictionary_form == form
     _ = course.teach(:word, form, 1)
@@ -241,8 +230,12 @@ test "an invisible character can be outside the white space, or between a letter
 test "a name with only invisible characters and white space is blank" {
   var course = Course.new()
   expect course.teach(:word, each("\u{feff}", "\u{200b} \u{ad}"), 1) fails :blank
-  expect course.add("καί λόγος:\u{2060}") fails :bad_tag(BadTag { position: 1, problem: :blank })
-  expect course.add("καί") == 0
+  expect add(edit course, "καί λόγος:\u{2060}") fails :bad_tag(BadTag {
+    position: 1,
+    problem: :blank,
+  })
+
+  expect add(edit course, "καί") == 0
 }
 
 test "a zero-width space isn't a space, and a lunate sigma isn't a final one" {
@@ -262,87 +255,41 @@ test "a name with a zero byte is refused, and changes nothing" {
   expect course.unteach(:word, "κ\u{0}αί") fails :zero_byte
   expect course.teach(:word, "\u{0}", 1) fails :zero_byte
   expect course.teach(:word, [0x00, 0xff], 1) fails :not_utf8
-  expect course.add("καί λόγος\u{0}") fails :bad_tag(BadTag { position: 1, problem: :zero_byte })
-  expect course.first_lesson(0) == 5
-  expect course.add("καί") == 1
-}
-
-// Three lessons, and seven short passages from John.
-fn johannine_course() -> Course {
-  var course = course_of([
-    "ἐν ἀρχή:dative εἰμί:imperfect ὁ:nominative λόγος:nominative",
-    "ὁ:nominative λόγος:nominative",
-    "θεός:nominative εἰμί:imperfect ὁ:nominative λόγος:nominative",
-    "ἐν ἀρχή:dative",
-    "ὁ:nominative θεός:nominative ἀγάπη:nominative εἰμί:present",
-    "ἐν ὁ:dative κόσμος:dative εἰμί:imperfect",
-    "ὁ:nominative θεός:nominative ὁ:nominative θεός:nominative",
-  ])
-
-  for (lesson, words, topics) in [
-    (1, "ὁ λόγος", "nominative present"),
-    (2, "ἀρχή ἐν εἰμί θεός φῶς", "dative"),
-    (3, "κόσμος", "imperfect"),
-  ] {
-    for word in words.words() { _ = course.teach(:word, word, lesson) }
-    for topic in topics.words() { _ = course.teach(:topic, topic, lesson) }
-  }
-
-  course
-}
-
-// Writes each assignment like "3 in 2: 1 of 0 over", with the footnotes that it needs and is
-// allowed.
-fn Course.listed(self) -> List<Text> {
-  @assigned_readings().map(reading => {
-    "{reading.passage} in {reading.lesson}: {reading.footnote_count} of {reading.max_footnotes}"
-      + if reading.is_within_allowance { "" } else { " over" }
+  expect add(edit course, "καί λόγος\u{0}") fails :bad_tag(BadTag {
+    position: 1,
+    problem: :zero_byte,
   })
+
+  expect course.first_lesson(0) == 5
+  expect add(edit course, "καί") == 1
 }
 
 test "the list of assignments shows which readings a change of plan has spoiled" {
   var course = johannine_course()
   expect course.assign(0, 3, 0) == 0 and course.assign(3, 2, 0) == 0 and course.assign(1, 2, 0) == 0
-  expect course.listed() == ["1 in 2: 0 of 0", "3 in 2: 0 of 0", "0 in 3: 0 of 0"]
+  expect listed(course) == ["1 in 2: 0 of 0", "3 in 2: 0 of 0", "0 in 3: 0 of 0"]
 
   _ = course.teach(:topic, "dative", 4)
-  expect course.listed() == ["1 in 2: 0 of 0", "3 in 2: 1 of 0 over", "0 in 3: 1 of 0 over"]
+  expect listed(course) == ["1 in 2: 0 of 0", "3 in 2: 1 of 0 over", "0 in 3: 1 of 0 over"]
 
   expect course.assign(3, 4, 2) == 0
-  listed = course.listed()
-  expect listed == ["1 in 2: 0 of 0", "0 in 3: 1 of 0 over", "3 in 4: 0 of 2"]
+  before = listed(course)
+  expect before == ["1 in 2: 0 of 0", "0 in 3: 1 of 0 over", "3 in 4: 0 of 2"]
 
   expect course.assign(7, 1, 0) fails NoSuchPassage { number: 7 }
   expect course.unassign(-1) fails NoSuchPassage { number: -1 }
   course.unassign(2)
-  expect course.listed() == listed
+  expect listed(course) == before
 }
 
 test "a passage can be assigned before it's suitable, and unassigned again" {
   var course = johannine_course()
   expect course.assign(3, 1, 0) == 2 and course.assign(5, Int.min_value(), u32.max_value()) == 4
-  expect course.listed() == ["5 in {Int.min_value()}: 4 of 4294967295", "3 in 1: 2 of 0 over"]
+  expect listed(course) == ["5 in {Int.min_value()}: 4 of 4294967295", "3 in 1: 2 of 0 over"]
 
   course.unassign(5)
-  expect course.listed() == ["3 in 1: 2 of 0 over"]
+  expect listed(course) == ["3 in 1: 2 of 0 over"]
   expect course.unassign(each(7, Int.max_value())) fails NoSuchPassage { .. }
-}
-
-// Writes a sheet like "6* [0: θεός], 3 [0: ἀρχή, ἐν]; total 6; left φῶς 0". Each passage has a star
-// if it's assigned, then its footnote count and its new items.
-fn written(sheet: Sheet) -> Text {
-  passages = sheet.passages.map(entry => {
-    star = if entry.is_assigned { "*" } else { "" }
-    names = entry.new_items.map(item => item.name)
-    "{entry.passage}{star} [{entry.footnote_count}: {listing(names)}]"
-  })
-
-  left = sheet.unpractised.map(entry => "{entry.item.name} {entry.eligible_passages}")
-  "{listing(passages)}; total {sheet.total_length}; left {listing(left)}"
-}
-
-fn listing(parts: [Text]) -> Text {
-  if parts.is_empty() { "none" } else { parts.join(", ") }
 }
 
 test "a sheet with no room says how many eligible passages practise each item" {
@@ -439,70 +386,24 @@ test "a sheet takes the greatest limits that C can pass" {
   expect written(Course.new().reading_sheet(1, 0, 0, unlimited)) == "none; total 0; left none"
 }
 
-// Three lessons and four passages, with a corpus's own names.
-fn corpus_course() -> Course {
-  var course = course_of([
-    "ἐν ἀρχή:dat εἰμί:impf ὁ:nom λόγος:nom",
-    "ὁ:nom λόγος:nom σάρξ:nom γίγνομαι:aor:mid",
-    "γίγνομαι:aor:mid ἄνθρωπος:nom",
-    "ὁ:nom λόγος:nom",
-  ])
-
-  for (lesson, words, topics) in [
-    (1, "ὁ λόγος ἄνθρωπος", "nom"),
-    (2, "ἐν ἀρχή εἰμί φώς", "dat"),
-    (3, "γίγνομαι", "aor impf mid"),
-  ] {
-    for word in words.words() { _ = course.teach(:word, word, lesson) }
-    for topic in topics.words() { _ = course.teach(:topic, topic, lesson) }
-  }
-
-  course
-}
-
-fn Course.first_lessons(self) -> List<Lesson?> {
-  List.filled_by(@index.passages.size, number => @first_lesson(number))
-}
-
-// Writes each footnote like "0 new γίγνομαι (aor, mid)", with its position and its new grammar.
-fn Course.noted(self, passage: Int, lesson: Lesson) -> List<Text> {
-  @footnotes(passage, lesson).map(note => {
-    status = if note.is_new_word { "new" } else { "known" }
-    "{note.position} {status} {note.dictionary_form} ({listing(note.new_grammar)})"
-  })
-}
-
-// Writes out what each question answers, at each lesson from 0 to 4.
-fn Course.answers(self) -> List<Text> {
-  var answers = @listed() + @first_lessons().map(first => "{first else -1}")
-  for lesson in 0..=4 {
-    for passage in 0..@index.passages.size { answers.append(@noted(passage, lesson)) }
-    answers.push("{@suitable_passages(lesson, 1)}")
-    answers.push(@next_word(lesson, 1).map(next => "{next}") else "none")
-    answers.push(written(@reading_sheet(lesson, 1, 0, 100)))
-  }
-
-  answers
-}
-
 test "a renamed word keeps its lesson, and its footnotes show the new name" {
-  var course = corpus_course()
-  expect course.first_lessons() == [3, none, 3, 1]
+  var course = partly_taught_course()
+  expect first_lessons(course) == [3, none, 3, 1]
   expect course.rename(:word, "γίγνομαι", "γίνομαι") == 2
-  expect course.first_lessons() == [3, none, 3, 1]
-  expect course.noted(2, 2) == ["0 new γίνομαι (aor, mid)"]
+  expect first_lessons(course) == [3, none, 3, 1]
+  expect noted(course, 2, 2) == ["0 new γίνομαι (aor, mid)"]
 }
 
 test "footnotes and sheets are sorted by a topic's new name" {
-  var course = corpus_course()
+  var course = partly_taught_course()
   expect course.rename(:topic, "aor", "simple past") == 2
-  expect course.noted(2, 2) == ["0 new γίγνομαι (mid, simple past)"]
+  expect noted(course, 2, 2) == ["0 new γίγνομαι (mid, simple past)"]
   expect written(course.reading_sheet(3, 0, 0, 100))
     == "2 [0: γίγνομαι, mid, simple past], 0 [0: impf]; total 7; left none"
 }
 
 test "a renamed word is suggested, taught and untaught by its new name" {
-  var course = corpus_course()
+  var course = partly_taught_course()
   expect course.rename(:word, "σάρξ", "σάρξ, ἡ") == 1
   expect course.first_lesson(1) is none
   expect course.next_word(3, 0) == Suggestion {
@@ -516,61 +417,61 @@ test "a renamed word is suggested, taught and untaught by its new name" {
 }
 
 test "after a rename, the old name is a different item in a lesson, but not in a passage" {
-  var course = corpus_course()
+  var course = partly_taught_course()
   _ = course.rename(:word, "γίγνομαι", "γίνομαι")
   expect course.teach(:word, "γίγνομαι", 1) == 0 and course.first_lesson(2) == 3
-  expect course.add("γίγνομαι") == 4 and course.first_lesson(4) == 3
+  expect add(edit course, "γίγνομαι") == 4 and course.first_lesson(4) == 3
   expect course.teach(:word, "γίνομαι", 5) == 3
   expect course.first_lesson(2) == 5 and course.first_lesson(4) == 5
   expect course.rename(:word, "γίνομαι", "γίγνομαι") fails :name_in_use
 }
 
 test "a word that's in a lesson but in no passage can be renamed" {
-  var course = corpus_course()
+  var course = partly_taught_course()
   expect course.rename(:word, "φώς", "φῶς") == 0
   expect written(course.reading_sheet(2, 1, 0, 100))
     == "0 [1: ἀρχή, ἐν, dat]; total 5; left εἰμί 0, φῶς 0"
-  expect course.first_lesson(course.add("φῶς:nom")) == 2
+  expect course.first_lesson(add(edit course, "φῶς:nom")) == 2
 }
 
 test "an assignment outlasts a rename, and renaming back restores every answer" {
-  var course = corpus_course()
+  var course = partly_taught_course()
   _ = course.assign(0, 2, 0)
-  answers = course.answers()
+  answers = all_answers(course)
   expect course.rename(:topic, "impf", "imperfect") == 1
-  expect course.listed() == ["0 in 2: 1 of 0 over"]
-  expect course.noted(0, 2) == ["2 known εἰμί (imperfect)"]
+  expect listed(course) == ["0 in 2: 1 of 0 over"]
+  expect noted(course, 0, 2) == ["2 known εἰμί (imperfect)"]
 
   expect course.rename(:topic, "imperfect", "impf") == 1
-  expect course.noted(0, 2) == ["2 known εἰμί (impf)"]
-  expect course.answers() == answers
+  expect noted(course, 0, 2) == ["2 known εἰμί (impf)"]
+  expect all_answers(course) == answers
 }
 
 test "renaming an unused name, or a name to itself, changes nothing" {
-  var course = corpus_course()
+  var course = partly_taught_course()
   expect course.rename(:word, "nom", "nominative") fails :old_name_not_in_use
   expect course.rename(:word, "λόγος", " λόγος\u{200b}") == 3
-  expect course.noted(3, 0) == ["0 new ὁ (nom)", "1 new λόγος (nom)"]
+  expect noted(course, 3, 0) == ["0 new ὁ (nom)", "1 new λόγος (nom)"]
 
   // With nothing to rename, it doesn't matter that the new name is in use.
   _ = course.teach(:word, "ἀμήν", 1)
   _ = course.unteach(:word, "ἀμήν")
   expect course.rename(:word, each("κόσμος", "ἀμήν"), "λόγος") fails :old_name_not_in_use
-  expect course.answers() == corpus_course().answers()
+  expect all_answers(course) == all_answers(partly_taught_course())
 }
 
 test "a refused rename says which name is bad, and changes nothing" {
-  var course = corpus_course()
+  var course = partly_taught_course()
   expect course.rename(:word, "λόγος", " ") fails :bad_new_name(:blank)
   expect course.rename(:word, [0xff], "") fails :bad_old_name(:not_utf8)
   expect course.rename(:word, "κόσμος", "a\u{0}") fails :bad_new_name(:zero_byte)
-  expect course.answers() == corpus_course().answers()
+  expect all_answers(course) == all_answers(partly_taught_course())
 }
 
 test "a rename never merges two items" {
   // These are in a lesson and a passage, in just a passage, and in just a lesson.
   names = ["λόγος", "σάρξ", "φώς"]
-  var course = corpus_course()
+  var course = partly_taught_course()
   for from in names {
     for to in names.filter(name => name != from) {
       expect course.rename(:word, from, "\u{feff}{to} ") fails :name_in_use
@@ -579,97 +480,86 @@ test "a rename never merges two items" {
 
   // Even in one lesson, merging could take a footnote away.
   expect course.rename(:topic, "aor", "impf") fails :name_in_use
-  expect course.answers() == corpus_course().answers()
+  expect all_answers(course) == all_answers(partly_taught_course())
 }
 
 test "a name that's in no passage is free once it's untaught" {
-  var course = corpus_course()
+  var course = partly_taught_course()
   expect course.teach(:word, "γίνομαι", 1) == 0
   expect course.rename(:word, "γίγνομαι", "γίνομαι") fails :name_in_use
   _ = course.unteach(:word, "γίνομαι")
   expect course.rename(:word, "γίγνομαι", "γίνομαι") == 2
-  expect course.noted(2, 2) == ["0 new γίνομαι (aor, mid)"]
+  expect noted(course, 2, 2) == ["0 new γίνομαι (aor, mid)"]
   expect course.unteach(:word, "γίγνομαι") == 0 and course.first_lesson(2) == 3
 
   expect course.rename(:word, "γίνομαι", "γίγνομαι") == 2
-  expect course.answers() == corpus_course().answers()
+  expect all_answers(course) == all_answers(partly_taught_course())
 }
 
 test "a topic can take a word's name, and they stay two items" {
-  var course = corpus_course()
+  var course = partly_taught_course()
   expect course.rename(:topic, "mid", "γίγνομαι") == 2
   expect course.teach(:topic, "γίγνομαι", 1) == 2
-  expect course.noted(2, 2) == ["0 new γίγνομαι (aor)"]
-}
-
-// Three lessons, and two passages whose first lessons are 2 and 3.
-fn small_course() -> Course {
-  var course = course_of(["γίγνομαι:aor:mid ἄνθρωπος:nom", "εἰμί:impf λόγος:nom"])
-  for word in ["γίγνομαι", "ἄνθρωπος", "εἰμί", "λόγος"] { _ = course.teach(:word, word, 1) }
-  for (topic, lesson) in [("nom", 1), ("aor", 2), ("mid", 2), ("impf", 3)] {
-    _ = course.teach(:topic, topic, lesson)
-  }
-
-  course
+  expect noted(course, 2, 2) == ["0 new γίγνομαι (aor)"]
 }
 
 test "a passage that's added after a rename has the renamed topic" {
-  var course = small_course()
+  var course = fully_taught_course()
   _ = course.rename(:topic, "aor", "simple past")
-  expect course.add("γίγνομαι:aor:mid ἄνθρωπος:nom") == 2
-  expect course.first_lessons() == [2, 3, 2]
-  expect course.noted(2, 1) == ["0 known γίγνομαι (mid, simple past)"]
+  expect add(edit course, "γίγνομαι:aor:mid ἄνθρωπος:nom") == 2
+  expect first_lessons(course) == [2, 3, 2]
+  expect noted(course, 2, 1) == ["0 known γίγνομαι (mid, simple past)"]
   expect course.teach(:topic, "simple past", 5) == 2
-  expect course.first_lessons() == [5, 3, 5]
+  expect first_lessons(course) == [5, 3, 5]
   expect course.rename(:topic, "simple past", "aor") == 2
 }
 
 test "a word's former and present names are one word in a passage, even if the former is taught" {
-  var course = small_course()
+  var course = fully_taught_course()
   _ = course.rename(:word, "γίγνομαι", "γίνομαι")
   expect course.teach(:word, "γίγνομαι", 7) == 0
-  expect course.first_lesson(course.add("γίγνομαι:aor γίνομαι:aor")) == 2
-  expect course.noted(2, 0) == ["0 new γίνομαι (aor)"]
+  expect course.first_lesson(add(edit course, "γίγνομαι:aor γίνομαι:aor")) == 2
+  expect noted(course, 2, 0) == ["0 new γίνομαι (aor)"]
   expect course.teach(:word, "γίγνομαι", 7) == 0
 }
 
 test "a passage's name keeps its item when another takes it, and a name in between doesn't" {
-  var course = small_course()
+  var course = fully_taught_course()
   for (from, to) in [("aor", "past"), ("past", "simple past"), ("impf", "aor")] {
     _ = course.rename(:topic, from, to)
   }
 
-  for text in ["λόγος:aor", "λόγος:impf", "λόγος:past"] { _ = course.add(text) }
-  expect course.first_lessons() == [2, 3, 2, 3, none]
-  expect course.noted(2, 1) == ["0 known λόγος (simple past)"]
-  expect course.noted(3, 1) == ["0 known λόγος (aor)"]
-  expect course.noted(4, 1) == ["0 known λόγος (past)"]
+  for text in ["λόγος:aor", "λόγος:impf", "λόγος:past"] { _ = add(edit course, text) }
+  expect first_lessons(course) == [2, 3, 2, 3, none]
+  expect noted(course, 2, 1) == ["0 known λόγος (simple past)"]
+  expect noted(course, 3, 1) == ["0 known λόγος (aor)"]
+  expect noted(course, 4, 1) == ["0 known λόγος (past)"]
 }
 
 test "a refused passage ties no name to an item" {
-  var course = small_course()
+  var course = fully_taught_course()
   _ = course.rename(:topic, "aor", "simple past")
-  expect course.add_words(["λόγος:simple past", ""]) fails :bad_tag(BadTag {
+  expect add_words(edit course, ["λόγος:simple past", ""]) fails :bad_tag(BadTag {
     position: 1,
     problem: :blank,
   })
 
   _ = course.rename(:topic, "simple past", "aor")
-  expect course.add_words(["λόγος:simple past"]) == 2 and course.first_lesson(2) is none
+  expect add_words(edit course, ["λόγος:simple past"]) == 2 and course.first_lesson(2) is none
   expect course.teach(:topic, "aor", 2) == 1
 }
 
 test "renaming a mistyped word is refused, so there's nothing to undo" {
-  var course = small_course()
+  var course = fully_taught_course()
   expect course.rename(:word, "γινομαι", "γίγνομαι") fails :old_name_not_in_use
   expect course.rename(:word, "γινομαι", "γινομαι") fails :old_name_not_in_use
   expect course.rename(:word, "nom", "nominative") fails :old_name_not_in_use
   expect course.rename(:word, "κόσμος", " ") fails :bad_new_name(:blank)
-  expect course.answers() == small_course().answers()
+  expect all_answers(course) == all_answers(fully_taught_course())
 }
 
 test "a word that's only in a lesson can be renamed until it's untaught" {
-  var course = small_course()
+  var course = fully_taught_course()
   _ = course.teach(:word, "φώς", 2)
   expect course.rename(:word, "φώς", "φῶς") == 0
   _ = course.unteach(:word, "φῶς")
@@ -677,7 +567,7 @@ test "a word that's only in a lesson can be renamed until it's untaught" {
 }
 
 test "a former name can't be renamed, though a passage came with it" {
-  var course = small_course()
+  var course = fully_taught_course()
   _ = course.rename(:topic, "aor", "simple past")
   expect course.rename(:topic, "aor", each("simple past", "past")) fails :old_name_not_in_use
 }
@@ -691,8 +581,8 @@ test "any rename that's accepted can be undone by swapping its names" (
   from: Trial,
   to: Trial,
 ) {
-  var course = small_course()
-  _ = course.add("λόγος:unplanned")
+  var course = fully_taught_course()
+  _ = add(edit course, "λόγος:unplanned")
   for topic in ["unread", "untaught"] { _ = course.teach(:topic, topic, 2) }
   _ = course.unteach(:topic, "untaught")
   for (a, b) in earlier {
@@ -702,18 +592,18 @@ test "any rename that's accepted can be undone by swapping its names" (
   var undone = copy course
   count = undone.rename(:topic, from.name, to.name) catch _ { return }
   expect undone.rename(:topic, to.name, from.name) == count
-  expect undone.answers() == course.answers()
+  expect all_answers(undone) == all_answers(course)
 
   // Later passages are read as they would have been.
   for topic in Trial.all {
-    expect undone.add("λόγος:{topic.name}") == course.add("λόγος:{topic.name}")
+    expect add(edit undone, "λόγος:{topic.name}") == add(edit course, "λόγος:{topic.name}")
   }
 
-  expect undone.answers() == course.answers()
+  expect all_answers(undone) == all_answers(course)
 }
 
 test "a topic is taught by its name, whatever white space is between the words" {
-  var course = small_course()
+  var course = fully_taught_course()
   _ = course.rename(:topic, "aor", "simple past")
   expect course.teach(:topic, "simple\u{a0}past", 5) == 1 and course.first_lesson(0) == 5
   expect course.teach(:topic, "simple \u{200b}\tpast", 6) == 1 and course.first_lesson(0) == 6
@@ -721,16 +611,16 @@ test "a topic is taught by its name, whatever white space is between the words" 
 }
 
 test "renames, passages and results have one space for any white space inside a name" {
-  var course = small_course()
+  var course = fully_taught_course()
   _ = course.rename(:topic, "aor", "simple  past")
-  expect course.noted(0, 1) == ["0 known γίγνομαι (mid, simple past)"]
+  expect noted(course, 0, 1) == ["0 known γίγνομαι (mid, simple past)"]
   expect course.rename(:topic, "impf", "simple\u{2009}past") fails :name_in_use
-  expect course.add_words(["οὐ μή", "οὐ\u{a0}μή", "οὐμή"]) == 2
-  expect course.noted(2, 1) == ["0 new οὐ μή (none)", "2 new οὐμή (none)"]
+  expect add_words(edit course, ["οὐ μή", "οὐ\u{a0}μή", "οὐμή"]) == 2
+  expect noted(course, 2, 1) == ["0 new οὐ μή (none)", "2 new οὐμή (none)"]
 }
 
 test "a sheet gets the least length and the greatest total as they're given, even 0" {
-  course = small_course()
+  course = fully_taught_course()
   expect written(course.reading_sheet(2, 0, 0, 2)) == "0 [0: aor, mid]; total 2; left none"
   expect written(course.reading_sheet(2, 0, 3, 100)) == "none; total 0; left aor 0, mid 0"
   expect written(course.reading_sheet(2, 0, 0, 0)) == "none; total 0; left aor 1, mid 1"
@@ -740,7 +630,7 @@ test "teaching a word again for revision moves it" {
   var course = course_of(["λόγος"])
   expect course.teach(:word, "λόγος", 1) == 1 and course.teach(:word, "λόγος", 20) == 1
   expect course.first_lesson(0) == 20
-  expect course.noted(0, 5) == ["0 new λόγος (none)"]
+  expect noted(course, 0, 5) == ["0 new λόγος (none)"]
   expect course.next_word(5, 0) == Suggestion {
     dictionary_form: "λόγος",
     gain: Gain { passages_opened: 1, footnotes_removed: 1, passages_with_word: 1 },
@@ -750,10 +640,8 @@ test "teaching a word again for revision moves it" {
 }
 
 test "assigning a wrongly tagged passage keeps it off other sheets, but it's still suitable" {
-  var course = course_of(["λύω", "λύω:aor"])
-  _ = course.teach(:word, "λύω", 1)
-  _ = course.teach(:topic, "aor", 9)
-  expect course.first_lessons() == [1, 9]
+  var course = course_of(["λύω", "λύω:aor"], [(1, "λύω", ""), (9, "", "aor")])
+  expect first_lessons(course) == [1, 9]
   expect written(course.reading_sheet(1, 0, 0, 100)) == "0 [0: λύω]; total 1; left none"
 
   _ = course.assign(0, 99, 0)
@@ -762,8 +650,7 @@ test "assigning a wrongly tagged passage keeps it off other sheets, but it's sti
 }
 
 test "passages that overlap can share a sheet" {
-  var course = course_of(["ὁ λόγος", "ὁ λόγος σάρξ"])
-  for word in ["ὁ", "λόγος", "σάρξ"] { _ = course.teach(:word, word, 1) }
+  var course = course_of(["ὁ λόγος", "ὁ λόγος σάρξ"], [(1, "ὁ λόγος σάρξ", "")])
   expect written(course.reading_sheet(1, 0, 0, 100)) == "1 [0: λόγος, σάρξ, ὁ]; total 3; left none"
 
   _ = course.assign(0, 1, 0)
@@ -780,23 +667,21 @@ test "a suggested word may open no passage, and a topic is never suggested" {
 
   _ = course.teach(:word, "λύω", 1)
   expect course.next_word(1, 0) is none and course.first_lesson(0) is none
-  expect course.noted(0, 1) == ["0 known λύω (aor)"]
+  expect noted(course, 0, 1) == ["0 known λύω (aor)"]
 }
 
 test "after two topics swap names, a passage uses the former ones and a lesson the present ones" {
-  var course = course_of(["λύω:aor", "εἰμί:impf"])
-  for word in ["λύω", "εἰμί"] { _ = course.teach(:word, word, 1) }
-  _ = course.teach(:topic, "aor", 2)
-  _ = course.teach(:topic, "impf", 3)
+  var course =
+    course_of(["λύω:aor", "εἰμί:impf"], [(1, "λύω εἰμί", ""), (2, "", "aor"), (3, "", "impf")])
   for (from, to) in [("aor", "spare"), ("impf", "aor"), ("spare", "impf")] {
     expect course.rename(:topic, from, to) == 1
   }
 
-  _ = course.add("εἰμί:aor")
-  expect course.first_lessons() == [2, 3, 2]
-  expect course.noted(2, 1) == ["0 known εἰμί (impf)"]
+  _ = add(edit course, "εἰμί:aor")
+  expect first_lessons(course) == [2, 3, 2]
+  expect noted(course, 2, 1) == ["0 known εἰμί (impf)"]
   expect course.teach(:topic, "aor", 7) == 1
-  expect course.first_lessons() == [2, 7, 2]
+  expect first_lessons(course) == [2, 7, 2]
 }
 
 test "a passage is refused for its first bad word, and leaves none of its names behind" {
@@ -817,7 +702,7 @@ test "a passage is refused for its first bad word, and leaves none of its names 
 
   expect course.teach(:word, "καί", 1) == 0
   expect course.rename(:word, "λόγος", "ῥῆμα") fails :old_name_not_in_use
-  expect course.add("καί") == 0
+  expect add(edit course, "καί") == 0
 }
 
 test "the least and the greatest numbers are lessons like any other" {
@@ -825,7 +710,7 @@ test "the least and the greatest numbers are lessons like any other" {
   var course = course_of(["καί", "καί ἀμήν"])
   _ = course.teach(:word, "καί", least)
   _ = course.teach(:word, "ἀμήν", greatest)
-  expect course.first_lessons() == [least, greatest]
+  expect first_lessons(course) == [least, greatest]
   expect course.suitable_passages(greatest - 1, 0).map(reading => reading.passage) == [0]
   expect course.suitable_passages(greatest, 0).map(reading => reading.passage) == [0, 1]
   expect written(course.reading_sheet(least, 0, 0, 100)) == "0 [0: καί]; total 1; left none"
