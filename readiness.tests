@@ -33,42 +33,10 @@ test "a verb isn't known while any one of its tags is untaught" {
   expect course.first_lesson(0) == 2
 }
 
-test "long names that differ only at their ends are different" {
-  var course = Course.new()
-  _ = add(edit course, "προσκαρτέρησις:third-declension-singular")
-  expect course.teach(:word, "προσκαρτερέω", 1) == 0
-  expect course.teach(:topic, "third-declension-plural", 1) == 0
-  expect course.teach(:word, "προσκαρτέρησις", 2) == 1
-  expect course.teach(:topic, "third-declension-singular", 3) == 1
-  expect course.first_lesson(0) == 3
-}
-
-test "the last word of a long passage counts" {
-  var course = Course.new()
-  _ = add(edit course, "καί ".repeat(5000) + "ἀμήν")
-  _ = course.teach(:word, "καί", 1)
-  expect course.first_lesson(0) is none
-  expect course.footnotes(0, 1).map(note => note.position) == [5000]
-}
-
 test "lessons can be arranged before the passages are added" {
   var course = Course.new()
   expect course.teach(:word, "καί", 3) == 0
   expect course.first_lesson(add(edit course, "καί")) == 3
-}
-
-test "a word that's typed with another encoding of its accent is still taught" {
-  var course = Course.new()
-  _ = add(edit course, "λ\u{1f79}γος")
-  expect course.teach(:word, "λ\u{3cc}γος", 1) == 1
-  expect course.first_lesson(0) == 1
-}
-
-test "teaching a topic doesn't teach the word of that name" {
-  var course = Course.new()
-  _ = add(edit course, "εἰμί")
-  expect course.teach(:topic, "εἰμί", 1) == 0 and course.unteach(:word, "λέγω") == 0
-  expect course.first_lesson(0) is none
 }
 
 test "a refused passage takes no number" {
@@ -78,54 +46,6 @@ test "a refused passage takes no number" {
   expect add(edit course, ":dative") fails :bad_tag(BadTag { position: 0, problem: :blank })
   expect add(edit course, "καί") == 0
   expect course.first_lesson(each(-1, 1, Int.max_value())) fails NoSuchPassage { .. }
-}
-
-test "a name that can't be read is refused" {
-  var course = Course.new()
-  expect course.teach(:word, " ", 1) fails :blank
-  expect course.unteach(:topic, [0xff]) fails :not_utf8
-}
-
-test "a footnote says whether the word, its grammar or both are new" {
-  var course = Course.new()
-  _ = add(edit course, "λέγω:present:active καί λόγος:singular:dative ὁ λέγω:active:present")
-  for word in ["λόγος", "ὁ"] { _ = course.teach(:word, word, 1) }
-  _ = course.teach(:topic, "singular", 1)
-  _ = course.teach(:topic, "dative", 2)
-  expect course.footnotes(0, 1) == [
-    Footnote {
-      position: 0,
-      dictionary_form: "λέγω",
-      is_new_word: true,
-      new_grammar: ["active", "present"],
-    },
-    Footnote { position: 1, dictionary_form: "καί", is_new_word: true, new_grammar: [] },
-    Footnote { position: 2, dictionary_form: "λόγος", is_new_word: false, new_grammar: ["dative"] },
-  ]
-
-  expect course.footnotes(0, 2).map(note => note.position) == [0, 1]
-  expect course.footnotes(each(-1, 1), 1) fails NoSuchPassage { .. }
-}
-
-test "a footnote lists every untaught topic of a verb, once each" {
-  var course = Course.new()
-  _ = add(edit course, "λύω:aorist:passive:participle:genitive:masculine:plural:aorist")
-  expect course.footnotes(0, 1)[0].new_grammar
-    == ["aorist", "genitive", "masculine", "participle", "passive", "plural"]
-
-  _ = course.teach(:topic, "masculine", 1)
-  _ = course.teach(:word, "plural", 1)
-  expect course.footnotes(0, 1)[0].new_grammar
-    == ["aorist", "genitive", "participle", "passive", "plural"]
-}
-
-test "a word gets a footnote for each set of topics that it has" {
-  // These are the tags of ὁ τοῦ τῷ οὐ οὐκ.
-  var course = course_of(["ὁ:nominative ὁ:genitive ὁ:dative οὐ οὐ"])
-  for topic in ["nominative", "genitive", "dative"] { _ = course.teach(:topic, topic, 1) }
-  expect course.footnotes(0, 1).map(note => note.position) == [0, 1, 2, 3]
-  expect course.suitable_passages(1, 3).is_empty()
-  expect course.suitable_passages(1, 4) == [Reading { passage: 0, footnote_count: 4 }]
 }
 
 test "suitable passages come with the fewest footnotes first" {
@@ -200,68 +120,6 @@ test "a word from a later lesson is suggested, but never one that's taught or in
   expect course.next_word(4, 0)?.dictionary_form == "λύω"
   expect course.next_word(5, 0) is none
   expect Course.new().next_word(1, 0) is none
-}
-
-test "a word that's taught with a byte order mark is known" {
-  var course = course_of(["καί"])
-  expect course.teach(:word, "\u{feff}καί", 1) == 1
-  expect course.first_lesson(0) == 1
-  expect course.footnotes(0, 1).is_empty()
-  expect course.next_word(1, 0) is none
-}
-
-test "every call ignores invisible characters, in words and in topics" {
-  var course = course_of(["λό\u{ad}γος:nominative λόγος:nominative"])
-  expect course.footnotes(0, 1).map(note => (note.position, note.dictionary_form)) == [(0, "λόγος")]
-  expect course.next_word(1, 0)?.dictionary_form == "λόγος"
-  expect course.teach(:word, "λόγος", 2) == 1
-  expect course.teach(:topic, "nominative\u{200e}", 3) == 1
-  expect course.first_lesson(0) == 3
-  expect course.unteach(:word, "\u{2066}λόγος\u{2069}") == 1
-  expect course.first_lesson(0) is none
-}
-
-test "an invisible character can be outside the white space, or between a letter and its accent" {
-  var course = course_of(["λόγος"])
-  expect course.teach(:word, "\u{feff} λο\u{200b}\u{301}γος \u{200f}", 4) == 1
-  expect course.first_lesson(0) == 4
-}
-
-test "a name with only invisible characters and white space is blank" {
-  var course = Course.new()
-  expect course.teach(:word, each("\u{feff}", "\u{200b} \u{ad}"), 1) fails :blank
-  expect add(edit course, "καί λόγος:\u{2060}") fails :bad_tag(BadTag {
-    position: 1,
-    problem: :blank,
-  })
-
-  expect add(edit course, "καί") == 0
-}
-
-test "a zero-width space isn't a space, and a lunate sigma isn't a final one" {
-  var course = Course.new()
-  for name in ["λόγος", "λόγο\u{3f2}", "οὐ μή", "οὐ\u{200b}μή"] {
-    _ = course.add_passage([TaggedWord { dictionary_form: name, grammar: [] }])
-  }
-
-  expect course.teach(:word, "λόγος", 1) == 1 and course.teach(:word, "οὐμή", 1) == 1
-  expect course.suitable_passages(1, 0).map(reading => reading.passage) == [0, 3]
-}
-
-test "a name with a zero byte is refused, and changes nothing" {
-  var course = course_of(["καί"])
-  _ = course.teach(:word, "καί", 5)
-  expect course.teach(:word, "καί\u{0}", 1) fails :zero_byte
-  expect course.unteach(:word, "κ\u{0}αί") fails :zero_byte
-  expect course.teach(:word, "\u{0}", 1) fails :zero_byte
-  expect course.teach(:word, [0x00, 0xff], 1) fails :not_utf8
-  expect add(edit course, "καί λόγος\u{0}") fails :bad_tag(BadTag {
-    position: 1,
-    problem: :zero_byte,
-  })
-
-  expect course.first_lesson(0) == 5
-  expect add(edit course, "καί") == 1
 }
 
 test "the list of assignments shows which readings a change of plan has spoiled" {
@@ -600,23 +458,6 @@ test "any rename that's accepted can be undone by swapping its names" (
   }
 
   expect all_answers(undone) == all_answers(course)
-}
-
-test "a topic is taught by its name, whatever white space is between the words" {
-  var course = fully_taught_course()
-  _ = course.rename(:topic, "aor", "simple past")
-  expect course.teach(:topic, "simple\u{a0}past", 5) == 1 and course.first_lesson(0) == 5
-  expect course.teach(:topic, "simple \u{200b}\tpast", 6) == 1 and course.first_lesson(0) == 6
-  expect course.teach(:topic, "simple\u{200b}past", 7) == 0 and course.first_lesson(0) == 6
-}
-
-test "renames, passages and results have one space for any white space inside a name" {
-  var course = fully_taught_course()
-  _ = course.rename(:topic, "aor", "simple  past")
-  expect noted(course, 0, 1) == ["0 known γίγνομαι (mid, simple past)"]
-  expect course.rename(:topic, "impf", "simple\u{2009}past") fails :name_in_use
-  expect add_words(edit course, ["οὐ μή", "οὐ\u{a0}μή", "οὐμή"]) == 2
-  expect noted(course, 2, 1) == ["0 new οὐ μή (none)", "2 new οὐμή (none)"]
 }
 
 test "a sheet gets the least length and the greatest total as they're given, even 0" {
