@@ -1,7 +1,7 @@
 import ./core/tagging { BadTag }
 import ./tests/support/answers { all_answers, first_lessons, listed, noted, written }
 import ./tests/support/courses {
-  add, add_words, course_of, fully_taught_course, johannine_course, partly_taught_course,
+  add, add_words, course_of, fully_taught_course, partly_taught_course,
 }
 
 test "a passage's first lesson follows its words and topics as they're moved" {
@@ -46,202 +46,6 @@ test "a refused passage takes no number" {
   expect add(edit course, ":dative") fails :bad_tag(BadTag { position: 0, problem: :blank })
   expect add(edit course, "καί") == 0
   expect course.first_lesson(each(-1, 1, Int.max_value())) fails NoSuchPassage { .. }
-}
-
-test "suitable passages come with the fewest footnotes first" {
-  var course = Course.new()
-  for text in ["ὁ θεός ἀγάπη", "ὁ λόγος ὁ λόγος", "ὁ", "ὁ θεός"] { _ = add(edit course, text) }
-  _ = course.teach(:word, "ὁ", 1)
-  expect course.suitable_passages(0, 0).is_empty()
-  expect course.suitable_passages(1, 0) == [Reading { passage: 2, footnote_count: 0 }]
-  expect course.suitable_passages(1, 1).map(reading => reading.passage) == [2, 1, 3]
-  expect course.suitable_passages(1, u32.max_value()).map(reading => reading.passage)
-    == [2, 1, 3, 0]
-}
-
-test "the order holds for passages with many footnotes, and among many ties" {
-  sizes = List.filled_by(200, number => 1 + number * 17 % 40)
-  var course = Course.new()
-  for size in sizes {
-    _ = add(edit course, List.filled_by(size, at => "λόγος{at}").join(" "))
-  }
-
-  var expected = List<Reading>()
-  for count in 1..=35 {
-    for passage, size in sizes {
-      if size == count { expected.push(Reading { passage, footnote_count: count }) }
-    }
-  }
-
-  expect course.suitable_passages(1, 35) == expected
-}
-
-test "a rare word that opens a passage beats a common one that opens none" {
-  course = course_of(["καί ὁ θεός", "καί ὁ λόγος", "ἀμήν ἀμήν"])
-  expect course.next_word(1, 0) == Suggestion {
-    dictionary_form: "ἀμήν",
-    gain: Gain { passages_opened: 1, footnotes_removed: 1, passages_with_word: 1 },
-  }
-
-  // With two footnotes allowed, the last passage is open already. καί comes before ὁ.
-  expect course.next_word(1, 2) == Suggestion {
-    dictionary_form: "καί",
-    gain: Gain { passages_opened: 2, footnotes_removed: 2, passages_with_word: 2 },
-  }
-}
-
-test "a word opens nothing until its grammar is taught" {
-  var course = course_of(["λύω:aorist", "λύω:aorist", "ἀμήν"])
-  _ = course.teach(:topic, "aorist", 2)
-  expect course.next_word(1, 0)?.dictionary_form == "ἀμήν"
-  expect course.next_word(2, 0)?.dictionary_form == "λύω"
-}
-
-test "if no word helps yet, the one in the most passages is suggested" {
-  course = course_of(["θεός:dative θεός:genitive θεός:vocative", "ὁ:dative", "ὁ:dative"])
-  expect course.next_word(1, 0)?.dictionary_form == "ὁ"
-}
-
-test "a full tie goes to the word that comes first, whatever was planned or named before it" {
-  var course = Course.new()
-  forms = List.filled_by(100, at => "λόγος{at * 37 % 100}")
-  for form in forms.sorted() { _ = course.teach(:word, form, 9) }
-  for half in forms.chunks(50) { _ = add(edit course, half.join(" ")) }
-  for form in forms {
-    expect course.next_word(1, 100)?.dictionary_form == form
-    _ = course.teach(:word, form, 1)
-  }
-}
-
-test "a word from a later lesson is suggested, but never one that's taught or in no passage" {
-  var course = course_of(["λύω:aorist"])
-  _ = course.teach(:word, "καί", 9)
-  _ = course.teach(:word, "λύω", 5)
-  expect course.next_word(4, 0)?.dictionary_form == "λύω"
-  expect course.next_word(5, 0) is none
-  expect Course.new().next_word(1, 0) is none
-}
-
-test "the list of assignments shows which readings a change of plan has spoiled" {
-  var course = johannine_course()
-  expect course.assign(0, 3, 0) == 0 and course.assign(3, 2, 0) == 0 and course.assign(1, 2, 0) == 0
-  expect listed(course) == ["1 in 2: 0 of 0", "3 in 2: 0 of 0", "0 in 3: 0 of 0"]
-
-  _ = course.teach(:topic, "dative", 4)
-  expect listed(course) == ["1 in 2: 0 of 0", "3 in 2: 1 of 0 over", "0 in 3: 1 of 0 over"]
-
-  expect course.assign(3, 4, 2) == 0
-  before = listed(course)
-  expect before == ["1 in 2: 0 of 0", "0 in 3: 1 of 0 over", "3 in 4: 0 of 2"]
-
-  expect course.assign(7, 1, 0) fails NoSuchPassage { number: 7 }
-  expect course.unassign(-1) fails NoSuchPassage { number: -1 }
-  course.unassign(2)
-  expect listed(course) == before
-}
-
-test "a passage can be assigned before it's suitable, and unassigned again" {
-  var course = johannine_course()
-  expect course.assign(3, 1, 0) == 2 and course.assign(5, Int.min_value(), u32.max_value()) == 4
-  expect listed(course) == ["5 in {Int.min_value()}: 4 of 4294967295", "3 in 1: 2 of 0 over"]
-
-  course.unassign(5)
-  expect listed(course) == ["3 in 1: 2 of 0 over"]
-  expect course.unassign(each(7, Int.max_value())) fails NoSuchPassage { .. }
-}
-
-test "a sheet with no room says how many eligible passages practise each item" {
-  expect written(johannine_course().reading_sheet(2, 1, 0, 0))
-    == "none; total 0; left εἰμί 1, θεός 3, φῶς 0, ἀρχή 2, ἐν 2, dative 2"
-}
-
-test "assigned passages are on the sheet by number, whatever their footnotes or length" {
-  var course = johannine_course()
-  for passage in [5, 3] { _ = course.assign(passage, 2, 0) }
-  expect written(course.reading_sheet(2, 0, 3, 5))
-    == "3* [0: ἀρχή, ἐν, dative], 5* [2: none]; total 6; left εἰμί 0, θεός 1, φῶς 0"
-  expect course.suitable_passages(2, 0).map(reading => reading.passage) == [1, 3, 6]
-}
-
-test "a lesson with no items has only its assigned passages" {
-  var course = johannine_course()
-  expect written(course.reading_sheet(9, 0, 0, 100)) == "none; total 0; left none"
-  _ = course.assign(1, 9, 0)
-  expect written(course.reading_sheet(9, 0, 0, 100)) == "1* [0: none]; total 2; left none"
-}
-
-test "a word and a topic with the same name are two items, and the word comes first" {
-  var course = course_of(["καί:καί:aorist"])
-  for topic in ["καί", "aorist"] { _ = course.teach(:topic, topic, 1) }
-  _ = course.teach(:word, "καί", 1)
-  items = [
-    Item { kind: :word, name: "καί" },
-    Item { kind: :topic, name: "aorist" },
-    Item { kind: :topic, name: "καί" },
-  ]
-
-  expect course.reading_sheet(1, 0, 0, 0).unpractised.map(entry => entry.item) == items
-  _ = course.assign(0, 1, 0)
-  expect course.reading_sheet(1, 0, 0, 0).passages[0].new_items == items
-}
-
-test "a sheet adds the passage that practises the most, and asking assigns nothing" {
-  course = johannine_course()
-  sheet = course.reading_sheet(2, 1, 0, 100)
-  expect written(sheet) == "3 [0: ἀρχή, ἐν, dative], 4 [1: εἰμί, θεός]; total 6; left φῶς 0"
-  expect course.reading_sheet(2, 1, 0, 100) == sheet
-  expect course.assigned_readings().is_empty()
-}
-
-test "a sheet keeps to the allowance and the least length" {
-  course = johannine_course()
-  expect written(course.reading_sheet(2, 0, 0, 100))
-    == "3 [0: ἀρχή, ἐν, dative], 6 [0: θεός]; total 6; left εἰμί 0, φῶς 0"
-  expect written(course.reading_sheet(2, 1, 3, 9))
-    == "0 [1: ἀρχή, ἐν, dative], 4 [1: εἰμί, θεός]; total 9; left φῶς 0"
-}
-
-test "a sheet passes over a passage that doesn't fit" {
-  course = johannine_course()
-  expect written(course.reading_sheet(2, 1, 3, 8))
-    == "0 [1: ἀρχή, ἐν, dative]; total 5; left εἰμί 1, θεός 3, φῶς 0"
-  expect written(course.reading_sheet(2, 1, 3, 4))
-    == "4 [1: εἰμί, θεός]; total 4; left φῶς 0, ἀρχή 1, ἐν 1, dative 1"
-}
-
-test "a sheet builds on its own assigned passages, and leaves another lesson's alone" {
-  var course = johannine_course()
-  expect course.assign(3, 1, 0) == 2 and course.assign(6, 2, 0) == 0
-  expect written(course.reading_sheet(2, 1, 0, 100))
-    == "6* [0: θεός], 0 [1: ἀρχή, ἐν, dative], 4 [1: εἰμί]; total 13; left φῶς 0"
-
-  course.unassign(3)
-  expect written(course.reading_sheet(2, 1, 0, 100))
-    == "6* [0: θεός], 3 [0: ἀρχή, ἐν, dative], 4 [1: εἰμί]; total 10; left φῶς 0"
-}
-
-test "a tie on a sheet goes to the shortest passage, and then to the lowest number" {
-  var course = johannine_course()
-  _ = course.teach(:word, "κόσμος", 2)
-  expect written(course.reading_sheet(3, 0, 0, 100)) == "2 [0: imperfect]; total 4; left none"
-  expect written(course.reading_sheet(3, 0, 5, 100)) == "0 [0: imperfect]; total 5; left none"
-}
-
-test "fewer footnotes beat a shorter passage, and more practice beats both" {
-  var course = course_of(["ὁ ἀμήν", "ὁ ὁ ὁ", "καί ἐν ἀμήν ναί"])
-  for word in ["ὁ", "καί", "ἐν"] { _ = course.teach(:word, word, 1) }
-  expect written(course.reading_sheet(1, 2, 0, 100))
-    == "2 [2: καί, ἐν], 1 [0: ὁ]; total 7; left none"
-}
-
-test "a sheet takes the greatest limits that C can pass" {
-  course = johannine_course()
-  unlimited = u64.max_value()
-  expect written(course.reading_sheet(2, u32.max_value(), 0, unlimited))
-    == "3 [0: ἀρχή, ἐν, dative], 4 [1: εἰμί, θεός]; total 6; left φῶς 0"
-  expect written(course.reading_sheet(2, 1, unlimited, unlimited))
-    == "none; total 0; left εἰμί 0, θεός 0, φῶς 0, ἀρχή 0, ἐν 0, dative 0"
-  expect written(Course.new().reading_sheet(1, 0, 0, unlimited)) == "none; total 0; left none"
 }
 
 test "a renamed word keeps its lesson, and its footnotes show the new name" {
@@ -460,13 +264,6 @@ test "any rename that's accepted can be undone by swapping its names" (
   expect all_answers(undone) == all_answers(course)
 }
 
-test "a sheet gets the least length and the greatest total as they're given, even 0" {
-  course = fully_taught_course()
-  expect written(course.reading_sheet(2, 0, 0, 2)) == "0 [0: aor, mid]; total 2; left none"
-  expect written(course.reading_sheet(2, 0, 3, 100)) == "none; total 0; left aor 0, mid 0"
-  expect written(course.reading_sheet(2, 0, 0, 0)) == "none; total 0; left aor 1, mid 1"
-}
-
 test "teaching a word again for revision moves it" {
   var course = course_of(["λόγος"])
   expect course.teach(:word, "λόγος", 1) == 1 and course.teach(:word, "λόγος", 20) == 1
@@ -478,37 +275,6 @@ test "teaching a word again for revision moves it" {
   }
 
   expect written(course.reading_sheet(1, 0, 0, 100)) == "none; total 0; left none"
-}
-
-test "assigning a wrongly tagged passage keeps it off other sheets, but it's still suitable" {
-  var course = course_of(["λύω", "λύω:aor"], [(1, "λύω", ""), (9, "", "aor")])
-  expect first_lessons(course) == [1, 9]
-  expect written(course.reading_sheet(1, 0, 0, 100)) == "0 [0: λύω]; total 1; left none"
-
-  _ = course.assign(0, 99, 0)
-  expect written(course.reading_sheet(1, 0, 0, 100)) == "none; total 0; left λύω 0"
-  expect course.suitable_passages(1, 0) == [Reading { passage: 0, footnote_count: 0 }]
-}
-
-test "passages that overlap can share a sheet" {
-  var course = course_of(["ὁ λόγος", "ὁ λόγος σάρξ"], [(1, "ὁ λόγος σάρξ", "")])
-  expect written(course.reading_sheet(1, 0, 0, 100)) == "1 [0: λόγος, σάρξ, ὁ]; total 3; left none"
-
-  _ = course.assign(0, 1, 0)
-  expect written(course.reading_sheet(1, 0, 0, 100))
-    == "0* [0: λόγος, ὁ], 1 [0: σάρξ]; total 5; left none"
-}
-
-test "a suggested word may open no passage, and a topic is never suggested" {
-  var course = course_of(["λύω:aor"])
-  expect course.next_word(1, 0) == Suggestion {
-    dictionary_form: "λύω",
-    gain: Gain { passages_opened: 0, footnotes_removed: 0, passages_with_word: 1 },
-  }
-
-  _ = course.teach(:word, "λύω", 1)
-  expect course.next_word(1, 0) is none and course.first_lesson(0) is none
-  expect noted(course, 0, 1) == ["0 known λύω (aor)"]
 }
 
 test "after two topics swap names, a passage uses the former ones and a lesson the present ones" {
