@@ -58,26 +58,25 @@ test "a topic can take a word's name, and they stay two items" {
   expect noted(course, 2, 2) == ["0 new γίγνομαι (aor)"]
 }
 
-test "renaming an unused name, or a name to itself, changes nothing" {
+test "renaming a name to itself changes nothing" {
   var course = partly_taught_course()
-  expect course.rename(:word, "nom", "nominative") fails :old_name_not_in_use
   expect course.rename(:word, "λόγος", " λόγος\u{200b}") == 3
   expect noted(course, 3, 0) == ["0 new ὁ (nom)", "1 new λόγος (nom)"]
+  expect all_answers(course) == all_answers(partly_taught_course())
+}
+
+test "renaming a mistyped or unused word is refused, so there's nothing to undo" {
+  var course = partly_taught_course()
+  expect course.rename(:word, "γινομαι", "γίγνομαι") fails :old_name_not_in_use
+  expect course.rename(:word, "γινομαι", "γινομαι") fails :old_name_not_in_use
+  expect course.rename(:word, "nom", "nominative") fails :old_name_not_in_use
+  expect course.rename(:word, "κόσμος", " ") fails :bad_new_name(:blank)
 
   // With nothing to rename, it doesn't matter that the new name is in use.
   _ = course.teach(:word, "ἀμήν", 1)
   _ = course.unteach(:word, "ἀμήν")
   expect course.rename(:word, each("κόσμος", "ἀμήν"), "λόγος") fails :old_name_not_in_use
   expect all_answers(course) == all_answers(partly_taught_course())
-}
-
-test "renaming a mistyped word is refused, so there's nothing to undo" {
-  var course = fully_taught_course()
-  expect course.rename(:word, "γινομαι", "γίγνομαι") fails :old_name_not_in_use
-  expect course.rename(:word, "γινομαι", "γινομαι") fails :old_name_not_in_use
-  expect course.rename(:word, "nom", "nominative") fails :old_name_not_in_use
-  expect course.rename(:word, "κόσμος", " ") fails :bad_new_name(:blank)
-  expect all_answers(course) == all_answers(fully_taught_course())
 }
 
 test "a refused rename says which name is bad, and changes nothing" {
