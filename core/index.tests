@@ -1,9 +1,5 @@
 import ./passage { Word }
-
-const logos = 0
-const theos = 1
-const nominative = 2
-const genitive = 3
+import ../tests/support/ids { genitive, logos, nominative, theos }
 
 // Its passages are λόγος, and λόγος θεοῦ.
 fn two_passages() -> Index {

@@ -1,4 +1,5 @@
-import ../tests/marks { Gap, Marks, invisibles, spaces, with_gaps, with_marks }
+import ../tests/support/gaps { Gap, spaces, with_gaps }
+import ../tests/support/marks { Marks, invisibles, with_marks }
 
 fn word(name: Str) -> Item { read_item(:word, name) }
 

@@ -1,19 +1,8 @@
-const logos = 0
-const theos = 1
-const nominative = 2
-const genitive = 3
-const singular = 4
-
-// Teaches one item in each lesson, beginning with lesson 1.
-fn plan_of(items: [ItemId]) -> Plan {
-  var plan = Plan.new()
-  for at, item in items { plan.move(item, at + 1) }
-  plan
-}
+import ../tests/support/ids { genitive, logos, nominative, one_per_lesson, singular, theos }
 
 test "a word needs its dictionary form and every one of its topics" {
   word = Word(logos, [nominative, singular])
-  plan = plan_of(
+  plan = one_per_lesson(
     each(
       [logos, nominative, singular],
       [singular, logos, nominative],
@@ -24,7 +13,7 @@ test "a word needs its dictionary form and every one of its topics" {
 }
 
 test "a word with no grammar needs only its dictionary form" {
-  expect Word(logos, []).is_known(plan_of([logos]), 1)
+  expect Word(logos, []).is_known(one_per_lesson([logos]), 1)
 }
 
 test "a repeated word gets one footnote, however its topics are listed" {
@@ -39,7 +28,7 @@ test "a repeated word gets one footnote, however its topics are listed" {
 
 test "each form of a word has its own footnote, until that form is known" {
   passage = Passage([Word(logos, [nominative]), Word(logos, [genitive])])
-  plan = plan_of([logos, nominative, genitive])
+  plan = one_per_lesson([logos, nominative, genitive])
   expect passage.footnotes(plan, 1) == [0, 1]
   expect passage.footnotes(plan, 2) == [1]
   expect passage.footnotes(plan, 3).is_empty()

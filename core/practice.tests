@@ -1,15 +1,5 @@
 import ./passage { Word }
-
-const logos = 0
-const theos = 1
-const nominative = 2
-const genitive = 3
-
-fn plan_of(lessons: [(ItemId, Lesson)]) -> Plan {
-  var plan = Plan.new()
-  for (item, lesson) in lessons { plan.move(item, lesson) }
-  plan
-}
+import ../tests/support/ids { genitive, logos, nominative, plan_of, theos }
 
 test "a passage practises only what's in exactly that lesson, and each item once" {
   passage = Passage([Word(logos, [nominative]), Word(theos, [nominative]), Word(theos, [])])

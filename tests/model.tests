@@ -9,7 +9,8 @@ import ../core/catalog { Item, Kind }
 import ../core/setting { Request }
 import ../core/sheet { Sheet, SheetPassage, UnpractisedItem }
 import ../core/tagging { BadPassage, TaggedWord }
-import ./marks { Gap, Marks, with_gaps, with_marks }
+import ./support/gaps { Gap, with_gaps }
+import ./support/marks { Marks, with_marks }
 
 // There are few of each, so that random steps often meet.
 type Form = logos | theos | kai | ou_me
