@@ -18,8 +18,8 @@ type Form = logos | theos | kai | ou_me
 // There are enough for a participle. Two begin alike, and one has the name of a word.
 type Topic = dative | plural | aorist | passive | third_declension_i | third_declension_u | kai
 
-fn Form.text(self) -> Text { @name.replace("_", " ") }
-fn Topic.text(self) -> Text { @name.replace("_", " ") }
+fn Form.item(self) -> Item { Item { kind: :word, name: @name.replace("_", " ") } }
+fn Topic.item(self) -> Item { Item { kind: :topic, name: @name.replace("_", " ") } }
 
 // How a step's names are typed.
 data Typing { marks: Marks = [], gap: Gap = [0] }
@@ -38,12 +38,19 @@ type AllowanceChoice = Int where 0 <= it < 5
 // Some of these are past the last passage, or before the first.
 type PassageChoice = Int where -1 <= it < 6
 
-data ModelWord { form: Form, topics: List<Topic> } where topics.size <= 9
-data ModelPassage { words: List<ModelWord> } where 1 <= words.size <= 10
+data StepWord { form: Form, topics: List<Topic> } where topics.size <= 9
+data StepPassage { words: List<StepWord> } where 1 <= words.size <= 10
+
+fn StepPassage.for_model(self) -> ModelPassage {
+  @words.map(word => ModelWord {
+    form: word.form.item(),
+    topics: word.topics.map(topic => topic.item()),
+  })
+}
 
 type Step =
-  | add(ModelPassage)
-  | add_with_bad_tag(ModelPassage)
+  | add(StepPassage)
+  | add_with_bad_tag(StepPassage)
   | move_word(Form, LessonChoice?)
   | move_with_zero_byte(Form, LessonChoice?)
   | move_topic(Topic, LessonChoice?)
@@ -55,6 +62,10 @@ type Step =
 
 type Steps = List<(Step, Typing)> where it.size <= 30
 
+data ModelWord { form: Item, topics: List<Item> }
+
+type ModelPassage = List<ModelWord>
+
 data ModelAssignment { number: Int, lesson: Int, allowance: u32 }
 
 data Model {
@@ -62,31 +73,28 @@ data Model {
 
   // The same passages, with the names that they came with.
   originals: List<ModelPassage> = [],
-  word_lessons: Map<Form, Int?> = Map(),
-  topic_lessons: Map<Topic, Int?> = Map(),
+  plan: Map<Item, Int> = Map(),
   assignments: List<ModelAssignment> = [],
 }
 
-fn Model.has_word(self, form: Form, lesson: Int) -> Bool {
-  @word_lessons.get(form) is some(some(taught)) and taught <= lesson
-}
+fn ModelWord.has(self, item: Item) -> Bool { @form == item or @topics.has(item) }
 
-fn Model.has_topic(self, topic: Topic, lesson: Int) -> Bool {
-  @topic_lessons.get(topic) is some(some(taught)) and taught <= lesson
+fn Model.has_taught(self, item: Item, lesson: Int) -> Bool {
+  @plan.get(item) is some(taught) and taught <= lesson
 }
 
 fn is_same_word(a: ModelWord, b: ModelWord) -> Bool {
-  a.form == b.form and Topic.all.all(topic => a.topics.has(topic) == b.topics.has(topic))
+  a.form == b.form and a.topics.all(topic => b.has(topic)) and b.topics.all(topic => a.has(topic))
 }
 
 fn Model.knows(self, word: ModelWord, lesson: Int) -> Bool {
-  @has_word(word.form, lesson) and word.topics.all(topic => @has_topic(topic, lesson))
+  @has_taught(word.form, lesson) and word.topics.all(topic => @has_taught(topic, lesson))
 }
 
 fn Model.footnotes(self, passage: ModelPassage, lesson: Int) -> List<Int> {
   var positions = List<Int>()
-  for position, word in passage.words {
-    is_noted = positions.any(earlier => is_same_word(passage.words[earlier], word))
+  for position, word in passage {
+    is_noted = positions.any(earlier => is_same_word(passage[earlier], word))
     if not @knows(word, lesson) and not is_noted { positions.push(position) }
   }
 
@@ -104,7 +112,7 @@ fn Model.first_lesson(self, passage: ModelPassage) -> Int? {
 // Returns the number of each suitable passage, and how many footnotes it has.
 fn Model.suitable(self, lesson: Int, allowance: Int) -> List<(Int, Int)> {
   var found = List<(Int, Int)>()
-  for count in 0..=min(allowance, @passages.map(passage => passage.words.size).max() else 0) {
+  for count in 0..=min(allowance, @passages.map(passage => passage.size).max() else 0) {
     for number, passage in @passages {
       if @footnotes(passage, lesson).size == count { found.push((number, count)) }
     }
@@ -117,52 +125,48 @@ fn Model.all_footnotes(self, lesson: Int) -> Int {
   @passages.sum(passage => @footnotes(passage, lesson).size)
 }
 
-fn Model.passages_with(self, form: Form) -> Int {
-  @passages.count(passage => passage.words.any(word => word.form == form))
+fn Model.passages_with(self, item: Item) -> Int {
+  @passages.count(passage => passage.any(word => word.has(item)))
 }
 
-fn Model.passages_with_topic(self, topic: Topic) -> Int {
-  @passages.count(passage => passage.words.any(word => word.topics.has(topic)))
-}
-
-fn Model.uses_word(self, form: Form) -> Bool {
-  @passages_with(form) > 0 or @word_lessons.get(form) is some(some(_))
-}
-
-fn Model.uses_topic(self, topic: Topic) -> Bool {
-  @passages_with_topic(topic) > 0 or @topic_lessons.get(topic) is some(some(_))
-}
+fn Model.is_in_use(self, item: Item) -> Bool { @passages_with(item) > 0 or @plan.has(item) }
 
 // A name that an earlier passage came with means whatever is now in its place there.
 fn Model.add(edit self, passage: ModelPassage) {
-  var forms = Map<Form, Form>(), topics = Map<Topic, Topic>()
+  var meanings = Map<Item, Item>()
   for number, original in @originals {
-    for position, word in original.words {
-      now = @passages[number].words[position]
-      forms[word.form] = now.form
-      for at, topic in word.topics { topics[topic] = now.topics[at] }
+    for position, word in original {
+      now = @passages[number][position]
+      meanings[word.form] = now.form
+      for at, topic in word.topics { meanings[topic] = now.topics[at] }
     }
   }
 
-  words = passage.words.map(word => ModelWord {
-    form: forms.get(word.form) else word.form,
-    topics: word.topics.map(topic => topics.get(topic) else topic),
-  })
-
-  @passages.push(ModelPassage { words })
+  @passages.push(with_names(passage, item => meanings.get(item) else item))
   @originals.push(passage)
 }
 
-fn Model.replace_words(edit self, replacement: fn(ModelWord) -> ModelWord) {
-  @passages = @passages.map(passage => ModelPassage { words: passage.words.map(replacement) })
+fn Model.move(edit self, item: Item, to: Int?) {
+  if to is some(lesson) { @plan[item] = lesson } else { @plan.swap_remove(item) }
+}
+
+// The model has no ids, so it writes the new name into every passage and lesson that had the old.
+fn Model.rename(edit self, from: Item, to: Item) {
+  @passages =
+    @passages.map(passage => with_names(passage, item => if item == from { to } else { item }))
+  if @plan.swap_remove(from) is some(lesson) { @plan[to] = lesson }
+}
+
+fn with_names(passage: ModelPassage, new_name: fn(Item) -> Item) -> ModelPassage {
+  passage.map(word => ModelWord { form: new_name(word.form), topics: word.topics.map(new_name) })
 }
 
 fn Model.next_word(self, lesson: Int, allowance: Int) -> (Text, (Int, Int, Int))? {
   var best: (Text, (Int, Int, Int))? = none
-  for word in @passages.flat_map(passage => passage.words) {
-    if @has_word(word.form, lesson) { continue }
+  for word in @passages.flat_map(passage => passage) {
+    if @has_taught(word.form, lesson) { continue }
     var after = copy self
-    after.word_lessons[word.form] = lesson
+    after.move(word.form, lesson)
     gain = (
       after.suitable(lesson, allowance).size - @suitable(lesson, allowance).size,
       @all_footnotes(lesson) - after.all_footnotes(lesson),
@@ -170,7 +174,7 @@ fn Model.next_word(self, lesson: Int, allowance: Int) -> (Text, (Int, Int, Int))
     )
 
     if best is some((_, best_gain)) and gain <= best_gain { continue }
-    best = (word.form.text(), gain)
+    best = (word.form.name, gain)
   }
 
   best
@@ -197,44 +201,35 @@ fn Model.assigned_readings(self) -> List<AssignedReading> {
 }
 
 fn Model.items(self, lesson: Int) -> List<Item> {
-  words = Form.all.filter(form => @word_lessons.get(form) is some(some(at)) and at == lesson)
-  topics = Topic.all.filter(topic => @topic_lessons.get(topic) is some(some(at)) and at == lesson)
-  words.map(form => form.text()).sorted().map(name => Item { kind: :word, name })
-    + topics.map(topic => topic.text()).sorted().map(name => Item { kind: :topic, name })
+  taught = @plan.keys().filter(item => @plan.get(item) == lesson).sorted_by(item => item.name[..])
+  taught.filter(item => item.kind == :word) + taught.filter(item => item.kind == :topic)
 }
 
 fn Model.practises(self, number: Int, item: Item, lesson: Int) -> Bool {
-  @passages[number].words.any(word => {
-    has_item = match item.kind {
-      :word => word.form.text() == item.name
-      :topic => word.topics.any(topic => topic.text() == item.name)
-    }
-
-    has_item and @knows(word, lesson)
-  })
+  @passages[number].any(word => word.has(item) and @knows(word, lesson))
 }
 
-fn Model.length(self, number: Int) -> Int { @passages[number].words.size }
+fn Model.length(self, number: Int) -> Int { @passages[number].size }
 
 // Returns a passage as it would be if it came next on a sheet.
-fn Model.entry(self, number: Int, sheet: [SheetPassage], lesson: Int) -> SheetPassage {
+fn Model.entry(self, number: Int, entries: [SheetPassage], lesson: Int) -> SheetPassage {
   SheetPassage {
     passage: number,
     footnote_count: @footnotes(@passages[number], lesson).size,
     is_assigned: @assignments.any(assigned => assigned.number == number),
-    new_items: @left_by(sheet, lesson).filter(item => @practises(number, item, lesson)),
+    new_items: @left_by(entries, lesson).filter(item => @practises(number, item, lesson)),
   }
 }
 
-fn Model.left_by(self, sheet: [SheetPassage], lesson: Int) -> List<Item> {
-  @items(lesson).filter(item => not sheet.any(entry => @practises(entry.passage, item, lesson)))
+fn Model.left_by(self, entries: [SheetPassage], lesson: Int) -> List<Item> {
+  @items(lesson).filter(item => not entries.any(entry => @practises(entry.passage, item, lesson)))
 }
 
 fn Model.sheet(self, request: Request) -> Sheet {
   lesson = request.lesson
-  var sheet = List<SheetPassage>()
+  var entries = List<SheetPassage>()
   for reading in @assigned_readings() {
-    if reading.lesson == lesson { sheet.push(@entry(reading.passage, sheet, lesson)) }
+    if reading.lesson == lesson { entries.push(@entry(reading.passage, entries, lesson)) }
   }
 
   eligible = @suitable(lesson, request.max_footnotes).map(found => found.0).filter(number => {
@@ -243,10 +238,10 @@ fn Model.sheet(self, request: Request) -> Sheet {
   })
 
   loop {
-    total_length = sheet.sum(entry => @length(entry.passage))
+    total_length = entries.sum(entry => @length(entry.passage))
     var choices = eligible
       .filter(number => total_length + @length(number) <= request.max_total_length)
-      .map(number => @entry(number, sheet, lesson))
+      .map(number => @entry(number, entries, lesson))
 
     // Each sort keeps the order of its ties, so the last one matters most.
     choices.sort_by(entry => entry.passage)
@@ -254,23 +249,23 @@ fn Model.sheet(self, request: Request) -> Sheet {
     choices.sort_by(entry => entry.footnote_count)
     choices.sort_by(entry => -entry.new_items.size)
     if choices.first() is some(best) and best.new_items.size > 0 {
-      sheet.push(best)
+      entries.push(best)
       continue
     }
 
-    unpractised = @left_by(sheet, lesson).map(item => {
+    unpractised = @left_by(entries, lesson).map(item => {
       eligible_passages = eligible.count(number => @practises(number, item, lesson))
       UnpractisedItem { item, eligible_passages }
     })
 
-    return Sheet { passages: sheet, total_length, unpractised }
+    return Sheet { passages: entries, total_length, unpractised }
   }
 }
 
 // Adds a passage's words, followed by `ending`.
 fn add(edit course: Course, passage: ModelPassage, typing: Typing, ending: [TaggedWord]) -> Int {
-  forms = passage.words.map(word => typing.typed(word.form.text()))
-  names = passage.words.map(word => word.topics.map(topic => typing.typed(topic.text())))
+  forms = passage.map(word => typing.typed(word.form.name))
+  names = passage.map(word => word.topics.map(topic => typing.typed(topic.name)))
   topics = names.map(grammar => grammar.map(name => name.bytes))
   var words = List<TaggedWord>()
   for at, form in forms {
@@ -281,82 +276,53 @@ fn add(edit course: Course, passage: ModelPassage, typing: Typing, ending: [Tagg
   course.add_passage(words)
 }
 
-fn move(edit course: Course, kind: Kind, name: Str, to: Int?) -> Int {
+fn teach_or_unteach(edit course: Course, kind: Kind, name: Str, to: Int?) -> Int {
   if to is some(lesson) { course.teach(kind, name, lesson) } else { course.unteach(kind, name) }
 }
 
-fn move_topic(edit course: Course, edit model: Model, topic: Topic, typing: Typing, to: Int?) {
-  expect move(edit course, :topic, typing.typed(topic.text()), to)
-    == model.passages_with_topic(topic)
-  model.topic_lessons[topic] = to
+fn move(edit course: Course, edit model: Model, item: Item, choice: LessonChoice?, typing: Typing) {
+  to = choice.map(at => lessons[at])
+  expect teach_or_unteach(edit course, item.kind, typing.typed(item.name), to)
+    == model.passages_with(item)
+  model.move(item, to)
 }
 
-// The model has no ids, so it writes the new name into every passage and lesson that had the old.
-fn rename_word(edit course: Course, edit model: Model, from: Form, to: Form, typing: Typing) {
-  (old_name, new_name) = (typing.typed(from.text()), typing.reversed().typed(to.text()))
-  if not model.uses_word(from) {
-    expect course.rename(:word, old_name, new_name) fails :old_name_not_in_use
-    return
-  }
-
-  if from != to and model.uses_word(to) {
-    expect course.rename(:word, old_name, new_name) fails :name_in_use
-    return
-  }
-
-  expect course.rename(:word, old_name, new_name) == model.passages_with(from)
-  model.replace_words(word => if word.form == from { ModelWord { ..word, form: to } } else { word })
-  if model.word_lessons.swap_remove(from) is some(some(lesson)) { model.word_lessons[to] = lesson }
-}
-
-fn rename_topic(edit course: Course, edit model: Model, from: Topic, to: Topic, typing: Typing) {
-  (old_name, new_name) = (typing.typed(from.text()), typing.reversed().typed(to.text()))
-  if not model.uses_topic(from) {
-    expect course.rename(:topic, old_name, new_name) fails :old_name_not_in_use
-    return
-  }
-
-  if from != to and model.uses_topic(to) {
-    expect course.rename(:topic, old_name, new_name) fails :name_in_use
-    return
-  }
-
-  expect course.rename(:topic, old_name, new_name) == model.passages_with_topic(from)
-  model.replace_words(word => {
-    ModelWord { ..word, topics: word.topics.map(topic => if topic == from { to } else { topic }) }
-  })
-
-  if model.topic_lessons.swap_remove(from) is some(some(lesson)) {
-    model.topic_lessons[to] = lesson
+fn rename(edit course: Course, edit model: Model, from: Item, to: Item, typing: Typing) {
+  (old_name, new_name) = (typing.typed(from.name), typing.reversed().typed(to.name))
+  if not model.is_in_use(from) {
+    expect course.rename(from.kind, old_name, new_name) fails :old_name_not_in_use
+  } else if from != to and model.is_in_use(to) {
+    expect course.rename(from.kind, old_name, new_name) fails :name_in_use
+  } else {
+    expect course.rename(from.kind, old_name, new_name) == model.passages_with(from)
+    model.rename(from, to)
   }
 }
 
 fn take_step(edit course: Course, edit model: Model, step: Step, typing: Typing) {
   match step {
     :add(passage) => {
-      expect add(edit course, passage, typing, []) == model.passages.size
-      model.add(passage)
+      expect add(edit course, passage.for_model(), typing, []) == model.passages.size
+      model.add(passage.for_model())
     }
     :add_with_bad_tag(passage) => {
-      expect add(edit course, passage, typing, [
+      expect add(edit course, passage.for_model(), typing, [
         TaggedWord { dictionary_form: typing.typed(" "), grammar: [] },
       ]) fails BadPassage.bad_tag(_)
     }
-    :move_word(form, choice) => {
-      to = choice.map(at => lessons[at])
-      expect move(edit course, :word, typing.typed(form.text()), to) == model.passages_with(form)
-      model.word_lessons[form] = to
-    }
+    :move_word(form, choice) => move(edit course, edit model, form.item(), choice, typing)
     :move_with_zero_byte(form, choice) => {
-      name = typing.typed("{form.text()}\u{0}")
-      expect move(edit course, :word, name, choice.map(at => lessons[at])) fails :zero_byte
+      name = typing.typed("{form.item().name}\u{0}")
+      expect teach_or_unteach(
+        edit course,
+        :word,
+        name,
+        choice.map(at => lessons[at]),
+      ) fails :zero_byte
     }
-    :move_topic(topic, choice) =>
-      move_topic(edit course, edit model, topic, typing, choice.map(at => lessons[at]))
+    :move_topic(topic, choice) => move(edit course, edit model, topic.item(), choice, typing)
     :move_all_topics(choice) => {
-      for topic in Topic.all {
-        move_topic(edit course, edit model, topic, typing, lessons[choice])
-      }
+      for topic in Topic.all { move(edit course, edit model, topic.item(), choice, typing) }
     }
     :assign(number, _, _) if model.passages.get(number) is none => {
       expect course.assign(number, 1, 0) fails NoSuchPassage { .. }
@@ -376,8 +342,8 @@ fn take_step(edit course: Course, edit model: Model, step: Step, typing: Typing)
       course.unassign(number)
       model.assignments.retain(assigned => assigned.number != number)
     }
-    :rename_word(from, to) => rename_word(edit course, edit model, from, to, typing)
-    :rename_topic(from, to) => rename_topic(edit course, edit model, from, to, typing)
+    :rename_word(from, to) => rename(edit course, edit model, from.item(), to.item(), typing)
+    :rename_topic(from, to) => rename(edit course, edit model, from.item(), to.item(), typing)
   }
 }
 
@@ -386,12 +352,11 @@ fn expect_same_footnotes(course: Course, model: Model, number: Int, lesson: Int)
   notes = course.footnotes(number, lesson)
   expect notes.map(note => note.position) == model.footnotes(passage, lesson)
   for note in notes {
-    word = passage.words[note.position]
-    new_topics =
-      Topic.all.filter(topic => word.topics.has(topic) and not model.has_topic(topic, lesson))
-    expect note.dictionary_form == word.form.text()
-    expect note.is_new_word == not model.has_word(word.form, lesson)
-    expect note.new_grammar == new_topics.map(topic => topic.text()).sorted()
+    word = passage[note.position]
+    new_topics = Set.of(word.topics).keys().filter(topic => not model.has_taught(topic, lesson))
+    expect note.dictionary_form == word.form.name
+    expect note.is_new_word == not model.has_taught(word.form, lesson)
+    expect note.new_grammar == new_topics.map(topic => topic.name).sorted()
   }
 }
 
@@ -448,10 +413,10 @@ test "a busy lesson's sheets agree with the model" (seed: u64) {
   for _ in 0..12 {
     words = List.filled_by(1 + rng.below(4), _ => {
       topics = List.filled_by(rng.below(3), _ => Topic.all[rng.below(Topic.all.size)])
-      ModelWord { form: Form.all[rng.below(Form.all.size)], topics }
+      StepWord { form: Form.all[rng.below(Form.all.size)], topics }
     })
 
-    steps.push(:add(ModelPassage { words }))
+    steps.push(:add(StepPassage { words }))
   }
 
   for _ in 0..rng.below(4) {
@@ -477,7 +442,7 @@ fn renaming_step(edit rng: random.Rng) -> Step {
   forms = List.filled_by(2, _ => Form.all[rng.below(Form.all.size)])
   topics = List.filled_by(2, _ => Topic.all[rng.below(Topic.all.size)])
   match rng.below(10) {
-    0 => :add(ModelPassage { words: [ModelWord { form: forms[0], topics }] })
+    0 => :add(StepPassage { words: [StepWord { form: forms[0], topics }] })
     1 => :assign(rng.below(3), 2 + rng.below(2), rng.below(2))
     2 | 3 => :move_word(forms[0], choices[rng.below(choices.size)])
     4 | 5 => :move_topic(topics[0], choices[rng.below(choices.size)])
