@@ -4,9 +4,14 @@ set -eu
 
 stet build --lib c readiness.stet -o dist/c
 
+# Compiles a program, which is in hosts/c unless another folder follows its name.
 compile() {
-  cc -O2 -Wall -Wextra -Werror -iquote dist/c "hosts/c/$1.c" dist/c/readiness_rt.c \
+  cc -O2 -Wall -Wextra -Werror -iquote dist/c "${2:-hosts/c}/$1.c" dist/c/readiness_rt.c \
     dist/c/libreadiness.a -pthread -o "dist/$1"
+}
+
+readme_block() {
+  sed -n "/^\`\`\`$1\$/,/^\`\`\`\$/p" README.md | sed '1d;$d'
 }
 
 compile test
@@ -22,6 +27,11 @@ fi
 compile course
 dist/course > dist/course.out
 diff hosts/c/course.expected dist/course.out
+
+readme_block c > dist/example.c
+compile example dist
+dist/example > dist/example.out
+readme_block text | diff - dist/example.out
 
 # These are about the size of the New Testament and the Septuagint together, in verses, and of the
 # New Testament in verses and as one passage.
