@@ -32,29 +32,10 @@
     was renamed between adding them.
 
 ## Other rules
-- Names are UTF-8. They're compared in Unicode NFC, without the white space around them. Accents,
-  breathings and capitals matter, so τίς isn't τις. Homographs need names of their own.
-- White space is Unicode's 25 White_Space characters, so it includes tabs and line breaks.
-- Raised numbers are kept too, so δέω² isn't δέω2.
-- A zero-width space doesn't separate words, so οὐ and μή with one between them are οὐμή.
-- A word and a topic with the same name are different things.
-- Any 64-bit whole number is a lesson, and what a lesson teaches counts as known in that lesson.
-- `max_footnotes` has no sign, so C turns -1 into a limit that every passage meets.
-- A word may have no grammar.
+- White space is Unicode's 25 White_Space characters, so it includes line breaks.
 - If several words of a passage have a bad tag, the refusal points to the first of them.
-- A word or a topic is in at most one lesson, so teaching it again moves it.
-- A word that's planned for a later lesson can be suggested. So can one that opens no passage yet, if
-  no other does, even if its grammar hasn't been taught. A topic is never suggested.
-- A passage can't be removed, or changed other than by renaming an item, and nothing is saved. The
-  caller builds a new course from its own texts, and repeats its renames at the same points among them.
-- A passage is assigned to one lesson at most, so assigning it again replaces its lesson and allowance.
-  It needn't be suitable, and it stays assigned whatever happens to the plan.
+- A word that's planned for a later lesson can be suggested.
+- An assigned passage needn't be suitable, and it stays assigned whatever happens to the plan.
 - A passage's own allowance only says whether it's within it in the list of assignments. A sheet
   doesn't use it.
-- A passage that's assigned to any lesson, earlier or later, is never added to another lesson's sheet,
-  and isn't counted for an unpractised item. So unassigning it can help where that count is 0.
-- That count includes the eligible passages that don't fit.
-- A sheet's two lengths are 64-bit numbers with no sign. So C turns -1 into a greatest total that every
-  sheet meets, or a least length that no passage does. A greatest total of 0 means 0.
-- A former name isn't in use, even if a passage came with it. If it's then taught, that's a different
-  item, and renaming back is refused while that's in use.
+- Teaching a former name makes a different item, and renaming back is refused while that's in use.
