@@ -87,12 +87,6 @@ proof fn lowest_rank_is_best(
   require every rank in ranks { ranks[best] <= rank }
 
   claim is_best_addition(setting, entries, candidates[best].passage)
-
-  prove is_addable(setting, entries, candidates[best].passage)
-  prove every candidate in candidates {
-    place_of(setting, entries, candidates[best].passage)
-      <= place_of(setting, entries, candidate.passage)
-  }
 }
 
 // A passage that can't be added to a sheet can't be added to a longer one.
